@@ -1,0 +1,61 @@
+// A sentence of a chain letter. It's kept in phrases, so that a copyist can swap a detail or drop a
+// flourish and leave good grammar behind.
+import unicode
+
+pub type Kind = origin | promise | testimonial | warning | instruction | charm
+
+pub type Positive = Int where it >= 1
+
+// What a detail stands for. `words` is a whole sentence that the player made up.
+pub type Topic = name | place | boon | doom | luck | words
+
+pub table Unit | one: Str | many: Str {
+  copies       | "copy"   | "copies"
+  friends      | "friend" | "friends"
+  days         | "day"    | "days"
+  times        | "time"   | "times"
+  years        | "year"   | "years"
+}
+
+pub type Phrase =
+  | fixed(Text)
+  | aside(Text)  // The sentence means the same without it.
+  | detail(Topic, Text)
+  | amount(Unit, Positive)
+
+// Follows a sentence through every rewording. It's the generation of the copy that first had the
+// sentence, and a number that its writer used once, so no line of descent has the same id twice.
+pub data SentenceId { generation: Int, serial: Int }
+
+pub data Sentence { id: SentenceId, kind: Kind, phrases: List<Phrase> }
+
+pub fn Phrase.text(self) -> Text {
+  match self {
+    :fixed(text) | :aside(text) | :detail(_, text) => text
+    :amount(unit, number) => "{number} {if number == 1 { unit.one } else { unit.many }}"
+  }
+}
+
+// The sentence as it stands on the page, with a capital and a full stop.
+pub fn Sentence.text(self) -> Text {
+  text = capitalized(@phrases.map(phrase => phrase.text()).join(""))
+  is_closed = [".", "!", "?", ".\"", "!\"", "?\""].any(mark => text.ends_with(mark))
+  if is_closed { text } else { "{text}." }
+}
+
+// What the sentence says, without its asides.
+pub fn Sentence.gist(self) -> List<Phrase> { @phrases.filter(phrase => phrase is not :aside(_)) }
+
+// All that a reader sees of a letter.
+pub fn wording(letter: [Sentence]) -> List<Text> { letter.map(sentence => sentence.text()) }
+
+pub fn word_count(text: Str) -> Int { text.words().count() }
+
+pub fn capitalized(text: Str) -> Text {
+  var written = ""
+  for char in text.chars {
+    written.push_char(if written.is_empty() { unicode.title_char(char) } else { char })
+  }
+
+  written
+}
