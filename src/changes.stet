@@ -1,0 +1,69 @@
+// The differences between a copy and its parent. They're worked out from the two letters, and not
+// reported by the copyist, so no edit can go unrecorded.
+import ./sentence { Sentence, SentenceId }
+
+pub type Change =
+  | added(Sentence)
+  | reworded(before: Sentence, after: Sentence)
+  | dropped(Sentence)
+  | reordered
+
+// The sentence that was changed, or none if it was their order.
+pub fn Change.subject(self) -> SentenceId? {
+  match self {
+    :added(sentence) | :reworded(_, sentence) | :dropped(sentence) => sentence.id
+    :reordered => none
+  }
+}
+
+pub fn between(parent: [Sentence], child: [Sentence]) -> List<Change> {
+  // Every difference is listed.
+  claim every sentence in child {
+    parent.has(sentence) or any change in result { writes(change, sentence) }
+  }
+
+  claim every sentence in parent { has_id(child, sentence.id) or result.has(:dropped(sentence)) }
+
+  // Nothing else is.
+  claim every change in result { is_real(change, parent, child) }
+
+  var changes = child.filter_map(sentence => change_to(sentence, parent))
+  for sentence in parent {
+    if not child.any(other => other.id == sentence.id) { changes.push(:dropped(sentence)) }
+  }
+
+  if shared_ids(parent, child) != shared_ids(child, parent) { changes.push(:reordered) }
+  changes
+}
+
+fn change_to(sentence: Sentence, parent: [Sentence]) -> Change? {
+  if parent.has(sentence) { return none }
+  before = parent.first_where(other => other.id == sentence.id) else return :added(sentence)
+  :reworded(before, sentence)
+}
+
+// The sentences that both letters have, in the first one's order.
+fn shared_ids(letter: [Sentence], other: [Sentence]) -> List<SentenceId> {
+  letter.map(sentence => sentence.id).filter(id => other.any(sentence => sentence.id == id))
+}
+
+spec fn has_id(letter: [Sentence], id: SentenceId) -> Bool {
+  any sentence in letter { sentence.id == id }
+}
+
+spec fn writes(change: Change, sentence: Sentence) -> Bool {
+  match change {
+    :added(after) | :reworded(_, after) => after == sentence
+    :dropped(_) | :reordered => false
+  }
+}
+
+spec fn is_real(change: Change, parent: [Sentence], child: [Sentence]) -> Bool {
+  match change {
+    :added(sentence) => child.has(sentence) and not has_id(parent, sentence.id)
+    :dropped(sentence) => parent.has(sentence) and not has_id(child, sentence.id)
+    :reworded(before, after) =>
+      before.id == after.id and parent.has(before) and child.has(after) and not parent.has(after)
+    :reordered => parent != child
+  }
+}
