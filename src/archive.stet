@@ -1,0 +1,132 @@
+// Every copy that was ever posted, with its parent and its copyist. This answers "who changed it?".
+import ./changes { Change }
+import ./sentence { Sentence, SentenceId }
+import ./town { PersonId }
+
+pub type Hand = player | townsperson(PersonId)
+
+// Why a townsperson changed a sentence.
+pub table Motive | deed: Str {
+  shortened      | "ran out of patience, and shortened it"
+  skipped        | "found it dull, and skipped it"
+  testified      | "had a stroke of luck, and added it"
+  believed       | "believes it, and added it"
+  wished         | "put in their own heart's desire"
+  exaggerated    | "improved it in the telling"
+  feared         | "took fright, and made it more dire"
+  softened       | "thought it too cruel, and softened it"
+  economized     | "thought of the postage"
+  hallowed       | "felt sure that a saint was meant"
+  localized      | "felt sure that it happened here"
+  doubted        | "didn't believe a word, and struck it out"
+  misread        | "couldn't make out the handwriting"
+}
+
+// A copy's position in the archive.
+pub type CopyId = Size
+
+pub data Letter {
+  parent: CopyId?,
+  copyist: Hand,
+  day: Int,
+  sentences: List<Sentence>,
+  motives: Map<SentenceId, Motive> = Map(),
+}
+
+// One change, and the copy that it first appeared in.
+pub data Credit { copy_id: CopyId, copyist: Hand, change: Change }
+
+pub type Archive { pub readonly copies: List<Letter> }
+  // A parent is always older than its copy, so every line of descent ends at an original.
+  claim every id, letter in @copies {
+    if letter.parent is some(parent) { parent < id }
+  }
+
+pub fn Archive.new() -> Archive { Archive { copies: [] } }
+
+// This is the only way to change an archive.
+pub fn Archive.file(edit self, take letter: Letter) -> CopyId {
+  require if letter.parent is some(parent) { parent < @copies.size }
+
+  // The copies that were posted before stay as they were.
+  claim identical(@copies, old @copies + [old letter])
+  claim result == old @copies.size
+
+  @copies.push(letter)
+  @copies.size - 1
+}
+
+// The copy, its parent, and so on back to the original.
+pub fn Archive.ancestry(self, id: CopyId) -> List<CopyId> {
+  require id < @copies.size
+
+  claim result.size > 0 and result[0] == id
+  claim every ancestor in result { ancestor < @copies.size }
+  claim every at in 1..result.size { @copies[result[at - 1]].parent == result[at] }
+  claim @copies[result[result.size - 1]].parent is none
+
+  var line: List<CopyId> = [id], oldest = id
+  while @copies[oldest].parent is some(parent) {
+    invariant line.last() == oldest
+    invariant every at in 1..line.size { @copies[line[at - 1]].parent == line[at] }
+
+    line.push(parent)
+    oldest = parent
+  }
+
+  line
+}
+
+// The generation that a copy of this one would belong to. An original's is 0.
+pub fn Archive.next_generation(self, parent: CopyId?) -> Int {
+  if parent is some(id) { @ancestry(id).size } else { 0 }
+}
+
+// The last letter of the player's that this one descends from, and how many have copied it since.
+pub fn Archive.source(self, id: CopyId) -> (CopyId, Int) {
+  line = @ancestry(id)
+  hands = line.find_where(ancestor => @copies[ancestor].copyist is :player)
+    else panic("only the player writes originals")
+  (line[hands], hands)
+}
+
+pub fn Archive.sentences_of(self, id: CopyId?) -> List<Sentence> {
+  if id is some(known) { @copies[known].sentences } else { [] }
+}
+
+// How a copy differs from its parent. All of an original is new.
+pub fn Archive.changes_in(self, id: CopyId) -> List<Change> {
+  changes.between(@sentences_of(@copies[id].parent), @copies[id].sentences)
+}
+
+// Every change on the way to this copy, oldest first.
+pub fn Archive.credits(self, id: CopyId) -> List<Credit> {
+  require id < @copies.size
+
+  // Every change in every ancestor is credited to that ancestor's copyist.
+  claim every copy_id in @ancestry(id) {
+    every change in @changes_in(copy_id) {
+      result.has(Credit { copy_id, copyist: @copies[copy_id].copyist, change })
+    }
+  }
+
+  // Nobody is credited with anything else.
+  claim every credit in result {
+    @ancestry(id).has(credit.copy_id)
+      and credit.copyist == @copies[credit.copy_id].copyist
+      and @changes_in(credit.copy_id).has(credit.change)
+  }
+
+  var credits = List<Credit>()
+  for copy_id in reverse @ancestry(id) {
+    copyist = @copies[copy_id].copyist
+    credits.append(@changes_in(copy_id).map(change => Credit { copy_id, copyist, change }))
+  }
+
+  credits
+}
+
+// The player gives no reasons.
+pub fn Archive.motive(self, credit: Credit) -> Motive? {
+  @copies[credit.copy_id].motives.get(try credit.change.subject())
+}

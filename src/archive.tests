@@ -1,0 +1,38 @@
+import random
+import ./samples { line }
+
+fn neighbor(at: Int) -> Hand {
+  var rng = random.new(1)
+  :townsperson(town.Town.invent(edit rng).everyone()[at])
+}
+
+// Copies 1 and 2 are made from the original, 3 from 2, and the player revises 3.
+fn family() -> Archive {
+  var archive = Archive.new()
+  letters: List<(CopyId?, Hand, List<Sentence>)> = [
+    (none, :player, [line(1, "a")]),
+    (0, neighbor(0), [line(1, "cousin")]),
+    (0, neighbor(1), [line(1, "b")]),
+    (2, neighbor(2), [line(1, "b")]),
+    (3, :player, []),
+  ]
+  for (parent, copyist, sentences) in letters {
+    _ = archive.file(Letter { parent, copyist, day: 1, sentences })
+  }
+
+  archive
+}
+
+test "neither a cousin nor a faithful copyist gets the credit" {
+  expect family().credits(4) == [
+    Credit { copy_id: 0, copyist: :player, change: :added(line(1, "a")) },
+    Credit { copy_id: 2, copyist: neighbor(1), change: :reworded(line(1, "a"), line(1, "b")) },
+    Credit { copy_id: 4, copyist: :player, change: :dropped(line(1, "b")) },
+  ]
+}
+
+test "hands are counted from the player's last revision" {
+  expect family().source(3) == (0, 2)
+  expect family().source(4) == (4, 0)
+  expect family().next_generation(4) == 4 and family().next_generation(none) == 0
+}
