@@ -1,10 +1,6 @@
-import random
-import ./samples { line }
+import ./samples { line, sample_town }
 
-fn neighbor(at: Int) -> Hand {
-  var rng = random.new(1)
-  :townsperson(town.Town.invent(edit rng).everyone()[at])
-}
+fn neighbor(at: Int) -> Hand { :townsperson(sample_town().everyone()[at]) }
 
 // Copies 1 and 2 are made from the original, 3 from 2, and the player revises 3.
 fn family() -> Archive {

@@ -1,0 +1,206 @@
+// Whether a reader passes a letter on. They're given its plain text and nothing else about it: no
+// ancestors, no sentence kinds and no dice.
+import unicode
+import ./sentence { word_count }
+import ./town { Hope, Person, Temper }
+
+// All that a reader brings to a letter.
+pub data Reader {
+  person: Person,
+  friend_names: List<Text> = [],
+  // The sentences that they last passed on, which no longer move them.
+  remembered: List<Text> = [],
+  is_weary: Bool = false,
+  feels_lucky: Bool = false,
+}
+
+// What can sway a reader.
+pub table Lure | reason: Str {
+  hope         | "it spoke of the very thing they hope for"
+  friend       | "it had a friend's name in it"
+  dread        | "they didn't dare break the chain"
+  faith        | "it seemed a holy thing"
+  home         | "it spoke of their own town"
+  witness      | "somebody swore that it worked"
+  antiquity    | "it had come such a long way"
+  deadline     | "there was no time to think"
+}
+
+pub table Excuse | reason: Str {
+  weary          | "had copied one too lately"
+  unasked        | "saw no instruction to pass it on"
+  too_long       | "lost patience before the end"
+  stale          | "had tried those very words before"
+  too_much_work  | "balked at so many copies"
+  offended       | "took against its threats or its piety"
+  unmoved        | "found too little in it to hope for or fear"
+}
+
+pub type Verdict = passes(copies: Int, Lure) | drops(Excuse)
+
+// The appeal that it takes to make anyone pick up a pen.
+const inertia = 4
+
+// What a reader sends if the letter gives no number.
+const customary_copies = 3
+
+pub fn judge(reader: Reader, wording: [Text]) -> Verdict {
+  // Nobody passes a letter on unless their own copy asks them to, or sends more than it asks for.
+  claim if result is :passes(copies, _) {
+    any text in wording { request_in(text) is some(asked) and copies <= asked }
+  }
+
+  // What swayed them is in their own copy.
+  claim if result is :passes(_, lure) {
+    any text in wording { has_lure(reader, text, lure) }
+  }
+
+  if reader.is_weary { return :drops(:weary) }
+
+  // Even someone who skims finds out what's wanted of them. The last instruction counts.
+  requests = wording.filter_map(text => request_in(text))
+  asked = requests.last() else return :drops(:unasked)
+  needed = inertia + asked / (if reader.person.temper is :thrifty { 4 } else { 6 })
+
+  heeded = wording[..sentences_read(reader.person.patience, wording)]
+  felt = lures(reader, heeded.filter(text => not reader.remembered.has(text)))
+  strongest = felt.min_by(lure => -weight(lure, reader.person.temper))
+  if strongest is some(lure) and appeal(reader, felt) >= needed {
+    return :passes(min(asked, reader.person.friends.size), lure)
+  }
+
+  welcome = felt.filter(lure => weight(lure, reader.person.temper) > 0)
+  if appeal(reader, felt) >= inertia { return :drops(:too_much_work) }
+  if appeal(reader, welcome) >= needed { return :drops(:offended) }
+  if appeal(reader, lures(reader, heeded)) >= needed { return :drops(:stale) }
+  if appeal(reader, lures(reader, wording)) >= needed { return :drops(:too_long) }
+  :drops(:unmoved)
+}
+
+// How many sentences someone starts on before their patience runs out.
+fn sentences_read(patience: Int, wording: [Text]) -> Size {
+  var words = 0
+  for at, text in wording {
+    if words >= patience { return at }
+    words += word_count(text)
+  }
+
+  wording.size
+}
+
+// How much one sentence means to a reader.
+pub fn interest(reader: Reader, text: Text) -> Int { total_weight(reader, lures(reader, [text])) }
+
+fn appeal(reader: Reader, felt: [Lure]) -> Int {
+  total_weight(reader, felt) + (if reader.feels_lucky { 2 } else { 0 })
+}
+
+fn total_weight(reader: Reader, felt: [Lure]) -> Int {
+  felt.sum(lure => weight(lure, reader.person.temper))
+}
+
+table weight(lure: Lure, temper: Temper) -> Int {
+  :hope      | _          => 3
+  :friend    | :skeptical => 4
+  :friend    | _          => 2
+  :dread     | :anxious   => 4
+  :dread     | :skeptical => -2
+  :dread     | :kindly    => -1
+  :faith     | :devout    => 4
+  :faith     | :skeptical => -2
+  :home      | :homebound => 3
+  :witness   | :gossipy   => 3
+  :antiquity | :dreamy    => 3
+  _          | :skeptical => 0
+  _          | _          => 1
+}
+
+// Each lure counts once, however often a letter repeats it.
+fn lures(reader: Reader, wording: [Text]) -> List<Lure> {
+  Lure.all.filter(lure => wording.any(text => has_lure(reader, text, lure)))
+}
+
+fn has_lure(reader: Reader, text: Str, lure: Lure) -> Bool {
+  words = plain_words(text)
+  match lure {
+    :hope => mentions(words, hopeful_words(reader.person.hope))
+    :friend => reader.friend_names.any(name => words.has(name.lower_ascii()))
+    :dread => mentions(words, dreadful_words)
+    :faith => mentions(words, holy_words)
+    :home => mentions(words, "our parish town neighbor neighbors neighbour neighbours")
+    :witness => mentions(words, "i true swear witness witnesses")
+    :antiquity => mentions(words, "world years ancient century centuries")
+    :deadline => mentions(words, "today tonight midnight hurry")
+      or (number_before(words, "day days") is some(days) and days <= 7)
+  }
+}
+
+table hopeful_words(hope: Hope) -> Str {
+  :money      => "money gold silver rich riches wealth purse debt debts pounds shillings legacy"
+  :love       => "love sweetheart wedding marry married kiss kissed heart admirer valentine"
+  :health     => "health healthy cure cured heal healed fever cough ache aches"
+  :homecoming => "home homecoming absent return returns returned reunion"
+  :harvest    => "harvest crop crops barn barns garden hens orchard marrow barley"
+}
+
+const dreadful_words = """
+  beware curse cursed lose lost ruin ruined doom misfortune die died dead death drowned fire woe
+  """
+
+const holy_words = "saint god heaven pray prayer bless blessed blessing angel angels amen holy"
+
+// How many copies a sentence asks for, or none if it isn't an instruction to pass the letter on.
+fn request_in(text: Str) -> Int? {
+  words = plain_words(text)
+  verb =
+    try words.find_where(word => is_among(word, "send copy copies pass post mail forward share"))
+
+  // "Don't" has been split at its apostrophe.
+  if mentions(words[..verb].last_items(2), "not never no t") { return none }
+  if mentions(words[verb + 1..].first_items(1), "no nothing") { return none }
+  copies =
+    number_before(words, "copy copies friend friends people others times") else customary_copies
+  if copies > 0 { copies } else { none }
+}
+
+// The first number that's followed by one of these nouns.
+fn number_before(words: [Text], nouns: Str) -> Int? {
+  for at in 1..words.size {
+    if is_among(words[at], nouns) and number_of(words[at - 1]) is some(number) { return number }
+  }
+
+  none
+}
+
+fn number_of(word: Str) -> Int? {
+  // To a reader, a number that's too long to take in is simply the most there is.
+  if word.bytes.all(byte => byte.is_digit()) { return word.to_int() else Int.max_value() }
+  match word {
+    "dozen" => 12
+    "thirty" => 30
+    "forty" => 40
+    "fifty" => 50
+    "hundred" => 100
+    "thousand" => 1000
+    else => small_numbers.words().list().find(word)
+  }
+}
+
+const small_numbers = """
+  zero one two three four five six seven eight nine ten eleven twelve thirteen fourteen fifteen
+  sixteen seventeen eighteen nineteen twenty
+  """
+
+// The words in lower case, without their punctuation.
+fn plain_words(text: Str) -> List<Text> {
+  unicode
+    .split_where(text, char => not unicode.is_letter(char) and not char.is_digit())
+    .filter(word => not word.is_empty())
+    .map(word => word.lower_ascii())
+}
+
+fn mentions(words: [Text], vocabulary: Str) -> Bool {
+  vocabulary.words().any(known => words.any(word => word == known))
+}
+
+fn is_among(word: Str, vocabulary: Str) -> Bool { vocabulary.words().has(word) }
