@@ -150,7 +150,7 @@ const dreadful_words = """
 const holy_words = "saint god heaven pray prayer bless blessed blessing angel angels amen holy"
 
 // How many copies a sentence asks for, or none if it isn't an instruction to pass the letter on.
-fn request_in(text: Str) -> Int? {
+pub fn request_in(text: Str) -> Int? {
   words = plain_words(text)
   verb =
     try words.find_where(word => is_among(word, "send copy copies pass post mail forward share"))

@@ -1,0 +1,94 @@
+// What a townsperson does to a letter as they copy it out.
+import random { Rng }
+import ./archive { Motive }
+import ./luck { Luck }
+import ./reading { Reader }
+import ./sentence { Sentence, SentenceId, word_count }
+
+pub data Copyist {
+  reader: Reader,
+  diary: List<Luck>,  // All the luck that they've had so far.
+  arrived: Int,       // The day that the letter came.
+}
+
+pub data Transcript { sentences: List<Sentence>, motives: Map<SentenceId, Motive> }
+
+type Trim = keep | shorten | skip
+
+// `generation` is the new copy's.
+pub fn copy_out(
+  copyist: Copyist,
+  letter: [Sentence],
+  generation: Int,
+  edit rng: Rng,
+) -> Transcript {
+  // Each testimonial was handed down with its facts intact, or tells of the copyist's own luck.
+  claim every written in result.sentences { is_honest(written, letter, copyist) }
+
+  var sentences = List<Sentence>(), motives = Map<SentenceId, Motive>()
+  trims = plan_trims(copyist.reader, letter, edit rng)
+  for at, sentence in letter {
+    match trims[at] {
+      :skip => motives[sentence.id] = :skipped
+      :shorten => {
+        sentences.push(Sentence { ..sentence, phrases: sentence.gist() })
+        motives[sentence.id] = :shortened
+      }
+      :keep => sentences.push(sentence)
+    }
+  }
+
+  if luck.coincidence(copyist.diary, copyist.arrived) is some(stroke) {
+    id = SentenceId { generation, serial: 0 }
+    phrases = luck.testimony(copyist.reader.person, stroke, copyist.arrived)
+    sentences.insert(place_for_testimonial(sentences), Sentence { id, kind: :testimonial, phrases })
+    motives[id] = :testified
+  }
+
+  Transcript { sentences, motives }
+}
+
+spec fn is_honest(written: Sentence, letter: [Sentence], copyist: Copyist) -> Bool {
+  written.kind is not :testimonial
+    or any received in letter {
+      received.id == written.id
+        and received.kind is :testimonial
+        and (written.phrases == received.phrases or written.phrases == received.gist())
+    }
+    or any stroke in copyist.diary {
+      written.phrases.has(:detail(:luck, stroke.event))
+        and written.phrases.has(:detail(:name, copyist.reader.person.name()))
+    }
+}
+
+// It goes with the other good news.
+fn place_for_testimonial(letter: [Sentence]) -> Size {
+  last = letter.find_last_where(sentence => sentence.kind is :promise | :testimonial)
+  if last is some(at) { at + 1 } else { letter.size }
+}
+
+// Cuts what's dullest to this reader until the letter fits their patience. Even a patient one
+// sometimes drops a flourish. Nobody skips an instruction, since they're busy obeying it.
+fn plan_trims(reader: Reader, letter: [Sentence], edit rng: Rng) -> List<Trim> {
+  texts = letter.map(sentence => sentence.text())
+  interests = texts.map(text => reading.interest(reader, text))
+  var dullest_first = List.filled_by(letter.size, at => at)
+  rng.shuffle(edit dullest_first)
+  dullest_first.sort_by_int(at => interests[at])
+
+  var trims = List.filled(letter.size, Trim.keep)
+  var excess = texts.sum(text => word_count(text)) - reader.person.patience
+  for at in dullest_first {
+    words = word_count(texts[at])
+    saving = words - word_count(Sentence { ..letter[at], phrases: letter[at].gist() }.text())
+    if saving > 0 and rng.chance(if excess > 0 { 0.7 } else { 0.03 }) {
+      trims[at] = :shorten
+      excess -= saving
+    } else if excess > 0 and reading.request_in(texts[at]) is none {
+      trims[at] = :skip
+      excess -= words
+    }
+  }
+
+  trims
+}

@@ -1,0 +1,44 @@
+import ./samples { ada, line }
+import ./sentence { wording }
+import ./town { Temper }
+
+fn copied(
+  letter: [Sentence],
+  seed: Int,
+  patience: Int = 100,
+  temper: Temper = :thrifty,
+  diary: List<Luck> = [],
+) -> Transcript {
+  var rng = random.new(seed)
+  copyist = Copyist { reader: Reader { person: ada(temper, patience) }, diary, arrived: 10 }
+  copy_out(copyist, letter, 1, edit rng)
+}
+
+// The serials of the sentences that came from the parent.
+fn Transcript.survivors(self) -> List<Int> {
+  @sentences.filter(sentence => sentence.id.generation == 0).map(sentence => sentence.id.serial)
+}
+
+test "the dull part goes first, and the instruction never does" (seed: Int) {
+  letter = [line(1, "gold will come"), line(2, "it is raining"), line(3, "send 5 copies")]
+  expect copied(letter, seed, patience: 9).survivors() == [1, 2, 3]
+  expect copied(letter, seed, patience: 8).survivors() == [1, 3]
+  expect copied(letter, seed, patience: 0).survivors() == [3]
+}
+
+test "shortening drops the asides" {
+  long = Sentence { ..line(1, ""), phrases: [:fixed("it rains"), :aside(", as so often")] }
+  transcript = copied([long], 2, patience: 2)
+  expect wording(transcript.sentences) == ["It rains."]
+  expect transcript.motives.get(long.id) == :shortened
+}
+
+test "only a copyist with recent luck testifies" (seed: Int, temper: Temper) {
+  letter = [line(1, "gold will come")]
+  for (day, expected) in [(10, 1), (2, 0)] {
+    transcript = copied(letter, seed, temper: temper, diary: [Luck { day, event: "found an egg" }])
+    told = wording(transcript.sentences.filter(sentence => sentence.kind is :testimonial))
+    expect told.size == expected
+    expect told.all(text => text.starts_with("Ada Quill, baker, writes: I found an egg"))
+  }
+}
