@@ -2,8 +2,10 @@
 import random { Rng }
 import ./archive { Motive }
 import ./luck { Luck }
+import ./quirks
 import ./reading { Reader }
 import ./sentence { Sentence, SentenceId, word_count }
+import ./town
 
 pub data Copyist {
   reader: Reader,
@@ -34,7 +36,16 @@ pub fn copy_out(
         sentences.push(Sentence { ..sentence, phrases: sentence.gist() })
         motives[sentence.id] = :shortened
       }
-      :keep => sentences.push(sentence)
+      // Retelling a testimonial would make it tell of luck that nobody had.
+      :keep if sentence.kind is :testimonial => sentences.push(sentence)
+      :keep => match quirks.retell(copyist.reader.person, sentence, edit rng) {
+        none => sentences.push(sentence)
+        some(:struck_out(motive)) => motives[sentence.id] = motive
+        some(:reworded(phrases, motive)) => {
+          sentences.push(Sentence { ..sentence, phrases })
+          motives[sentence.id] = motive
+        }
+      }
     }
   }
 
@@ -45,7 +56,20 @@ pub fn copy_out(
     motives[id] = :testified
   }
 
+  if postscript(copyist.reader, letter, generation, edit rng) is some(charm) {
+    motives[charm.id] = :believed
+    sentences.push(charm)
+  }
+
   Transcript { sentences, motives }
+}
+
+fn postscript(reader: Reader, letter: [Sentence], generation: Int, edit rng: Rng) -> Sentence? {
+  if not rng.chance(0.15) { return none }
+  belief = town.pick(edit rng, quirks.postscripts(reader.person.temper))
+  id = SentenceId { generation, serial: 1 }
+  charm = Sentence { id, kind: :charm, phrases: [:fixed("P.S. {belief}")] }
+  if letter.any(sentence => sentence.phrases == charm.phrases) { none } else { charm }
 }
 
 spec fn is_honest(written: Sentence, letter: [Sentence], copyist: Copyist) -> Bool {

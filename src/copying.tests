@@ -1,3 +1,4 @@
+import ./changes
 import ./samples { ada, line }
 import ./sentence { wording }
 import ./town { Temper }
@@ -40,5 +41,24 @@ test "only a copyist with recent luck testifies" (seed: Int, temper: Temper) {
     told = wording(transcript.sentences.filter(sentence => sentence.kind is :testimonial))
     expect told.size == expected
     expect told.all(text => text.starts_with("Ada Quill, baker, writes: I found an egg"))
+  }
+}
+
+test "each change shows on the page, and has a motive" (seed: Int, temper: Temper) {
+  legend: List<sentence.Phrase> = [
+    :detail(:name, "Mr Bix"),
+    :fixed(" "),
+    :detail(:doom, "died twice"),
+  ]
+  letter = [
+    Sentence { ..line(1, ""), kind: :origin, phrases: legend },
+    Sentence { ..line(2, ""), phrases: [:detail(:boon, "A prize marrow"), :aside(", with luck")] },
+    Sentence { ..line(3, ""), phrases: [:fixed("send "), :amount(:copies, 2)] },
+  ]
+  transcript = copied(letter, seed, temper: temper)
+  made = changes.between(letter, transcript.sentences)
+  expect Set.of(made.filter_map(change => change.subject())) == Set.of(transcript.motives.keys())
+  for change in made {
+    if change is :reworded(before, after) { expect before.text() != after.text() }
   }
 }
