@@ -1,6 +1,6 @@
 // Sentences and people for the other tests.
 import random
-import ./sentence { Sentence, SentenceId }
+import ./sentence { Kind, Phrase, Sentence, SentenceId }
 import ./town { Person, Temper, Town }
 
 pub fn line(serial: Int, text: Str) -> Sentence {
@@ -23,4 +23,22 @@ pub fn ada(temper: Temper, patience: Int = 100) -> Person {
     patience,
     friends: sample_town().people[0].friends,
   }
+}
+
+// A letter that spreads well, and has something for every copyist to change.
+pub fn catching_letter() -> List<Sentence> {
+  parts: List<(Kind, List<Phrase>)> = [
+    (
+      :origin,
+      [:detail(:name, "Saint Bix"), :fixed(" took this round the world "), :amount(:times, 9)],
+    ),
+    (:promise, [:detail(:boon, "gold and love"), :fixed(" will come in "), :amount(:days, 4)]),
+    (:warning, [:fixed("a man in "), :detail(:place, "Peru"), :fixed(" "), :detail(:doom, "died")]),
+    (:instruction, [:fixed("send "), :amount(:copies, 5), :aside(", and keep the chain whole")]),
+  ]
+  List.filled_by(parts.size, at => Sentence {
+    ..line(at, ""),
+    kind: parts[at].0,
+    phrases: parts[at].1,
+  })
 }

@@ -1,0 +1,149 @@
+// The town in motion: luck falls, the post goes round, and now and then a copy finds the player.
+import random { Rng }
+import ./archive { Archive, CopyId, Letter }
+import ./copying { Copyist }
+import ./luck { Luck }
+import ./reading { Reader, Verdict }
+import ./sentence { Sentence, wording }
+import ./town { PersonId, Town }
+
+const daily_luck = 0.025
+const weary_days = 14
+
+// A copy is distant once it has been through this many hands since the player's.
+const distant_hands = 4
+const return_chance = 0.3
+const days_between_returns = 12
+
+data Envelope { copy_id: CopyId, to: PersonId, arrives: Int, decided_on: Int }
+
+pub data Life { diary: List<Luck> = [], last_copy: CopyId? = none }
+
+// What one person made of one copy.
+pub data Reading { day: Int, reader: PersonId, copy_id: CopyId, verdict: Verdict }
+
+pub type World {
+  pub readonly town: Town,
+  pub readonly day: Int = 1,
+  pub readonly archive: Archive = Archive.new(),
+  pub readonly lives: SideTable<PersonId, Life>,
+  pub readonly player_diary: List<Luck> = [],
+  pub readonly readings: List<Reading> = [],
+  pub readonly sent: List<CopyId> = [],
+  pub readonly mailbox: List<CopyId> = [],
+  in_the_post: List<Envelope> = [],
+
+  // Luck has a generator to itself, so that no letter can bring it or keep it away.
+  fortune: Rng,
+  rng: Rng,
+}
+
+pub fn World.new(seed: Int) -> World {
+  var rng = random.stream(seed, 0)
+  town = Town.invent(edit rng)
+  lives = SideTable<PersonId, Life>.filled(town.people, Life {})
+  var world = World { town, lives, rng, fortune: random.stream(seed, 1) }
+  while world.player_diary.size < 3 {
+    _ = world.player_diary.push_unique(luck.draw(edit world.fortune, 0))
+  }
+
+  world
+}
+
+// Posts a letter of the player's. `parent` is the copy that it was revised from.
+pub fn World.send(edit self, parent: CopyId?, sentences: [Sentence], recipients: [PersonId]) {
+  copy_id = @archive.file(Letter { parent, copyist: :player, day: @day, sentences })
+  @sent.push(copy_id)
+  for to in recipients { @post(copy_id, to) }
+}
+
+// Picks people at random, and prefers those who haven't copied a letter lately.
+pub fn World.pick_recipients(edit self, count: Size) -> List<PersonId> {
+  var people = @town.everyone()
+  @rng.shuffle(edit people)
+  people.sort_by(id => @is_weary(id))
+  people.truncate(count)
+  people
+}
+
+pub fn World.is_quiet(self) -> Bool { @in_the_post.is_empty() }
+
+// The copy in each envelope that's still to be decided on.
+pub fn World.circulating(self) -> List<CopyId> { @in_the_post.map(envelope => envelope.copy_id) }
+
+pub fn World.next_day(edit self) {
+  @day += 1
+  for id in @town.everyone() {
+    if @fortune.chance(daily_luck) { @lives[id].diary.push(luck.draw(edit @fortune, @day)) }
+  }
+
+  if @fortune.chance(daily_luck) { @player_diary.push(luck.draw(edit @fortune, @day)) }
+
+  due = @in_the_post.filter(envelope => envelope.decided_on <= @day)
+  @in_the_post.retain(envelope => envelope.decided_on > @day)
+  for envelope in due {
+    reader = @reader(envelope)
+    verdict = reading.judge(reader, wording(@archive.copies[envelope.copy_id].sentences))
+    @readings.push(Reading { day: @day, reader: envelope.to, copy_id: envelope.copy_id, verdict })
+    if verdict is :passes(copies, _) { @pass_on(envelope, reader, copies) }
+  }
+}
+
+fn World.reader(self, envelope: Envelope) -> Reader {
+  person = @town.people[envelope.to]
+  life = @lives[envelope.to]
+  Reader {
+    person,
+    friend_names: person.friends.map(id => @town.people[id].first_name),
+    remembered: wording(@archive.sentences_of(life.last_copy)),
+    is_weary: @is_weary(envelope.to),
+    feels_lucky: luck.coincidence(life.diary, envelope.arrives) is not none,
+  }
+}
+
+pub fn World.is_weary(self, id: PersonId) -> Bool {
+  @lives[id].last_copy is some(copy_id) and @day - @archive.copies[copy_id].day < weary_days
+}
+
+fn World.pass_on(edit self, envelope: Envelope, reader: Reader, copies: Int) {
+  parent = envelope.copy_id
+  transcript = copying.copy_out(
+    Copyist { reader, diary: @lives[envelope.to].diary, arrived: envelope.arrives },
+    @archive.copies[parent].sentences,
+    @archive.next_generation(parent),
+    edit @rng,
+  )
+  copy_id = @archive.file(Letter {
+    parent,
+    copyist: :townsperson(envelope.to),
+    day: @day,
+    sentences: transcript.sentences,
+    motives: transcript.motives,
+  })
+
+  @lives[envelope.to].last_copy = copy_id
+
+  var left = copies
+  if @may_return(copy_id) and @rng.chance(return_chance) {
+    @mailbox.push(copy_id)
+    left -= 1
+  }
+
+  for to in @rng.sample(reader.person.friends, left) { @post(copy_id, to) }
+}
+
+// Returns are spaced out for each of the player's letters, so an old chain can't crowd out a new.
+fn World.may_return(self, copy_id: CopyId) -> Bool {
+  (source, hands) = @archive.source(copy_id)
+  hands >= distant_hands
+    and not @mailbox.any(
+      earlier => @day - @archive.copies[earlier].day < days_between_returns
+        and @archive.source(earlier).0 == source
+    )
+}
+
+// A letter takes a day or two to arrive, and may then sit on the mantelpiece.
+fn World.post(edit self, copy_id: CopyId, to: PersonId) {
+  arrives = @day + @rng.between(1, 2)
+  @in_the_post.push(Envelope { copy_id, to, arrives, decided_on: arrives + @rng.between(0, 6) })
+}

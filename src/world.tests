@@ -1,0 +1,103 @@
+// These run whole towns, and check the rules against the letters' plain text.
+import ./samples { catching_letter, line }
+
+// The player sends a letter, and on day 40 sends the latest return again, back to front.
+fn played(seed: Int) -> World {
+  var world = World.new(seed)
+  world.send(none, catching_letter(), world.pick_recipients(8))
+  while world.day < 70 {
+    world.next_day()
+    if world.day == 40 and world.mailbox.last() is some(id) {
+      world.send(id, world.archive.sentences_of(id).reversed(), world.pick_recipients(8))
+    }
+  }
+
+  expect world.archive.copies.size > 30 and world.mailbox.size > 1
+  world
+}
+
+test "replaying the credits from a blank page gives each copy's sentences" {
+  archive = played(each(1..=3)).archive
+  for id, letter in archive.copies {
+    var page = List<Text>()
+    for credit in archive.credits(id) {
+      if credit.change is :reworded(before, _) | :dropped(before) {
+        _ = page.remove(page.find(before.text()) else panic("it wasn't there to change"))
+      }
+
+      if credit.change is :reworded(_, after) | :added(after) { page.push(after.text()) }
+      expect (archive.motive(credit) is none) == (credit.copyist is :player)
+    }
+
+    expect page.sorted() == wording(letter.sentences).sorted()
+    expect Set.of(letter.sentences.map(sentence => sentence.id)).size == letter.sentences.size
+  }
+}
+
+test "each copy was made by one person, who had read its parent and chosen to pass it on" {
+  world = played(each(1..=3))
+  passes = world.readings.filter(reading => reading.verdict is :passes(_, _))
+  copies = world.archive.copies.filter(letter => letter.copyist is not :player)
+  expect passes.size == copies.size
+  for at, letter in copies {
+    expect letter.copyist == :townsperson(passes[at].reader)
+    expect letter.parent == passes[at].copy_id and letter.day == passes[at].day
+  }
+}
+
+test "every testimonial in town tells of luck that its author had already had" {
+  world = played(each(1..=3))
+  var checked = 0
+  for letter in world.archive.copies {
+    for text in wording(letter.sentences.filter(sentence => sentence.kind is :testimonial)) {
+      author = world.town.find(text.cut(' ').0) else panic("nobody wrote {text}")
+      expect world.lives[author].diary.any(
+        stroke => stroke.day <= letter.day and text.contains("writes: I {stroke.event}")
+      )
+      checked += 1
+    }
+  }
+
+  expect checked > 0
+}
+
+test "the mailbox holds only distant descendants of what was sent" {
+  world = played(each(1..=3))
+  for id in world.mailbox {
+    var ancestor = id, hands = 0
+    while world.archive.copies[ancestor].copyist is not :player {
+      ancestor = world.archive.copies[ancestor].parent else panic("a copy has a parent")
+      hands += 1
+    }
+
+    expect hands >= 4 and world.sent.has(ancestor)
+  }
+}
+
+// What the whole town makes of a letter that was revised from this ancestor.
+fn verdicts(ancestor: [Sentence], letter: [Sentence]) -> List<Verdict> {
+  var world = World.new(1)
+  world.send(none, ancestor, [])
+  world.send(0, letter, [])
+  for to in world.town.everyone() {
+    world.in_the_post.push(Envelope { copy_id: 1, to, arrives: 2, decided_on: 2 })
+  }
+
+  world.next_day()
+  world.readings.map(reading => reading.verdict)
+}
+
+test "the same words get the same verdicts, whatever they descend from or were built of" {
+  dull = [line(0, "send 5 copies")]
+  retyped = catching_letter().map(sentence => line(sentence.id.serial, sentence.text()))
+  expect verdicts(dull, retyped) == verdicts(catching_letter(), catching_letter())
+  expect verdicts(dull, retyped).any(verdict => verdict is :passes(_, _))
+  expect verdicts(catching_letter(), dull).all(verdict => verdict == :drops(:unmoved))
+}
+
+test "letters bring no luck" {
+  busy = played(1)
+  var quiet = World.new(1)
+  while quiet.day < busy.day { quiet.next_day() }
+  for id in busy.town.everyone() { expect busy.lives[id].diary == quiet.lives[id].diary }
+}
