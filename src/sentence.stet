@@ -6,8 +6,8 @@ pub type Kind = origin | promise | testimonial | warning | instruction | charm
 
 pub type Positive = Int where it >= 1
 
-// What a detail stands for. `words` is a whole sentence that the player made up.
-pub type Topic = name | place | boon | doom | luck | words
+// What a detail stands for.
+pub type Topic = name | place | boon | doom | luck
 
 pub table Unit | one: Str | many: Str {
   copies       | "copy"   | "copies"

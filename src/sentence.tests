@@ -4,7 +4,7 @@ fn promise(take phrases: List<Phrase>) -> Sentence {
 
 test "a sentence gets a capital and one closing mark" {
   expect promise([:detail(:boon, "éclairs"), :fixed(" will come")]).text() == "Éclairs will come."
-  expect promise([:detail(:words, "it works!")]).text() == "It works!"
+  expect promise([:fixed("it works!")]).text() == "It works!"
 }
 
 test "an amount agrees with its noun" {
