@@ -1,0 +1,151 @@
+// The player's writing desk: the draft, and the sentence whose blanks are being filled in.
+import ./archive { Archive, CopyId }
+import ./forms
+import ./luck { Luck }
+import ./page { Page }
+import ./refusal { Refusal }
+import ./sentence { Kind, Phrase, Sentence, SentenceId, Topic }
+
+// It joins the draft only when its last blank is filled.
+data Unfinished { sentence: Sentence, blank: Size, replaces: Size? }
+
+pub type Desk {
+  pub readonly parent: CopyId?,
+  pub readonly draft: List<Sentence>,
+  inherited: List<Sentence>,  // The parent's sentences.
+  next_id: SentenceId,
+  unfinished: Unfinished? = none,
+}
+
+// Starts from a copy of the parent, or else a blank page.
+pub fn Desk.new(archive: Archive, parent: CopyId?) -> Desk {
+  next_id = SentenceId { generation: archive.next_generation(parent), serial: 0 }
+  inherited = archive.sentences_of(parent)
+  Desk { parent, draft: inherited, inherited, next_id }
+}
+
+pub fn Desk.add_form(edit self, form: forms.Form) {
+  sentence = @new_sentence(form.kind, form.phrases)
+  @fill_from(0, sentence, none)
+}
+
+pub fn Desk.add_own(edit self, kind: Kind, text: Str) {
+  if kind is :testimonial {
+    fail Refusal { message: "You can only testify to luck that you've had. Try `add t1`." }
+  }
+
+  sentence = @new_sentence(kind, forms.own_words(text))
+  @draft.push(sentence)
+}
+
+// Rewrites a sentence in the player's words, or if there are none, asks for its details again.
+pub fn Desk.reword(edit self, at: Size, text: Str) {
+  sentence = @draft[at]
+  if sentence.kind is :testimonial {
+    fail Refusal {
+      message: "That's how it happened. You can cut a testimonial, but not reword it.",
+    }
+  }
+
+  if not text.is_empty() {
+    @finish(Sentence { ..sentence, phrases: forms.own_words(text) }, at)
+  } else if sentence.phrases.any(is_blank) {
+    @fill_from(0, sentence, at)
+  } else {
+    fail Refusal { message: "It has no blanks. Rewrite it with `edit {at + 1} YOUR WORDS`." }
+  }
+}
+
+pub fn Desk.cut(edit self, at: Size) { _ = @draft.remove(at) }
+
+pub fn Desk.move(edit self, from: Size, to: Size) {
+  sentence = @draft.remove(from)
+  @draft.insert(to, sentence)
+}
+
+pub fn Desk.is_asking(self) -> Bool { @unfinished is not none }
+
+pub fn Desk.cancel(edit self) { @unfinished = none }
+
+// Asks for the next blank, if there is one.
+pub fn Desk.ask(self, diary: [Luck], edit page: Page) {
+  unfinished = @unfinished else return
+  match unfinished.sentence.phrases[unfinished.blank] {
+    :detail(:luck, _) => {
+      for at, stroke in diary { page.numbered(at, "I {stroke.event}.") }
+      page.say("{question(:luck)} [{diary.size}]")
+    }
+    :detail(topic, text) => page.say("{question(topic)} [{text}]")
+    :amount(unit, number) => page.say("How many {unit.many}? [{number}]")
+    :fixed(_) | :aside(_) => panic("only blanks are asked for")
+  }
+}
+
+table question(topic: Topic) -> Str {
+  :name  => "What name?"
+  :place => "What place?"
+  :boon  => "What is promised?"
+  :doom  => "What became of them?"
+  :luck  => "Which stroke of your own luck?"
+}
+
+// Fills the blank that was asked for. An empty answer takes the suggestion.
+pub fn Desk.answer(edit self, typed: Str, diary: [Luck]) {
+  claim if fails { identical(self, old self) }
+
+  unfinished = @unfinished else panic("only a question is answered")
+  var sentence = unfinished.sentence
+  sentence.phrases[unfinished.blank] = filled(sentence.phrases[unfinished.blank], typed, diary)
+  @fill_from(unfinished.blank + 1, sentence, unfinished.replaces)
+}
+
+fn filled(blank: Phrase, typed: Str, diary: [Luck]) -> Phrase {
+  // Whatever the player types, a luck blank gets luck that they had.
+  claim if succeeds and blank is :detail(:luck, _) {
+    any stroke in diary { result == :detail(:luck, stroke.event) }
+  }
+
+  match blank {
+    :detail(:luck, _) => {
+      at = if typed.is_empty() {
+        diary.size - 1
+      } else {
+        refusal.position(typed, diary.size, "one")
+      }
+
+      :detail(:luck, diary[at].event)
+    }
+    :detail(topic, _) if not typed.is_empty() => :detail(topic, typed)
+    :amount(unit, _) if not typed.is_empty() => :amount(unit, refusal.positive(typed))
+    else => blank
+  }
+}
+
+fn is_blank(phrase: Phrase) -> Bool { forms.blank_name(phrase) is not none }
+
+fn Desk.new_sentence(edit self, kind: Kind, take phrases: List<Phrase>) -> Sentence {
+  id = @next_id
+  @next_id.serial += 1
+  Sentence { id, kind, phrases }
+}
+
+fn Desk.fill_from(edit self, start: Size, take sentence: Sentence, replaces: Size?) {
+  if sentence.phrases[start..].find_where(is_blank) is some(offset) {
+    @unfinished = Unfinished { sentence, blank: start + offset, replaces }
+  } else {
+    @finish(sentence, replaces)
+  }
+}
+
+fn Desk.finish(edit self, take sentence: Sentence, replaces: Size?) {
+  @unfinished = none
+  at = replaces else {
+    @draft.push(sentence)
+    return
+  }
+
+  // Retyping the parent's own words isn't a change, though they may fall into different phrases.
+  same =
+    @inherited.first_where(other => other.id == sentence.id and other.text() == sentence.text())
+  @draft[at] = if same is some(inherited) { inherited } else { sentence }
+}
