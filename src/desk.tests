@@ -5,7 +5,7 @@ const my_luck: List<Luck> = [Luck { day: 0, event: "won a ham" }, Luck { day: 0,
 
 fn desk_with(code: Str, answers: [Str]) -> Desk {
   var desk = Desk.new(Archive.new(), none)
-  desk.add_form(forms.catalog.first_where(form => form.code == code) else panic("no such form"))
+  desk.add_form(forms.find(code) else panic("no such form"))
   for typed in answers { desk.answer(typed, my_luck) }
   desk
 }

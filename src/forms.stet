@@ -116,6 +116,10 @@ pub const catalog: List<Form> = [
   ]),
 ]
 
+pub fn find(code: Str) -> Form? {
+  catalog.first_where(entry => entry.code == code.lower_ascii())
+}
+
 // What goes in this phrase, or none if it isn't a blank.
 pub fn blank_name(phrase: Phrase) -> Text? {
   match phrase {

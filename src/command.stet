@@ -1,0 +1,39 @@
+// What the player can type.
+import ./page { Page }
+import ./refusal { Refusal }
+
+pub table Command | arguments: Str | purpose: Str {
+  sample          | ""             | "start from a ready-made letter"
+  new             | ""             | "start from a blank page"
+  forms           | "[KIND]"       | "list the sentences you can build with"
+  add             | "FORM"         | "add one and fill in its blanks, as in `add p1`, or write your own, as in `add warning Beware of geese`"
+  edit            | "N [WORDS]"    | "fill in sentence N again, or rewrite it"
+  cut             | "N"            | "take sentence N out"
+  move            | "N TO"         | "put sentence N somewhere else"
+  draft           | ""             | "look at your letter"
+  help            | ""             | "show this list"
+  quit            | ""             | "leave town for good"
+}
+
+// Splits a line into its command and the rest.
+pub fn parse(line: Str) -> (Command, Str) {
+  (word, rest) = first_word(line)
+  command = Command.from_name(word.lower_ascii())
+    else fail Refusal { message: "I don't know \"{word}\". Type `help` for the commands." }
+  if command.arguments.is_empty() and not rest.is_empty() {
+    fail Refusal { message: "Type `{command.name}` by itself." }
+  }
+
+  (command, rest)
+}
+
+pub fn first_word(line: Str) -> (Str, Str) {
+  (word, rest) = line.cut(' ')
+  (word, rest else "")
+}
+
+pub fn help(edit page: Page) {
+  for command in Command.all {
+    page.item("  {command.name} {command.arguments}".pad_end(20), command.purpose)
+  }
+}

@@ -1,0 +1,71 @@
+// The game as the player meets it: one line in, and a few lines out.
+import printf
+import unicode
+import ./command { Command, first_word }
+import ./desk { Desk }
+import ./forms
+import ./page { Page }
+import ./refusal { Refusal }
+import ./sentence { Kind, word_count, wording }
+import ./world { World }
+
+part game_writing
+
+pub type Game { seed: Int, world: World, desk: Desk, pub readonly is_over: Bool = false }
+
+pub fn Game.new(seed: Int) -> Game {
+  world = World.new(seed)
+  Game { seed, world, desk: Desk.new(world.archive, none) }
+}
+
+pub fn Game.welcome(self) -> List<Text> {
+  var page = Page.new()
+  page.say("THE CHAIN LETTER RETURNS (seed {@seed})")
+  page.gap()
+  page.say("""
+    {@world.town.name} has {@world.town.people.size} inhabitants, and every one of them is hoping
+    for something. Write them a chain letter. If they copy it, and their friends copy that, then one
+    day it will come back to you, though you may not recognize it.
+    """)
+  page.gap()
+  page.say("Type `sample` for a ready-made letter, `forms` to build your own, or `help`.")
+  page.lines
+}
+
+pub fn Game.respond(edit self, typed: Str) -> List<Text> {
+  line = printf.replace_control_chars(unicode.words(typed).join(" "))
+  var page = Page.new()
+  @act(line, edit page) catch refused { page.say(refused.message) }
+  @desk.ask(@world.player_diary, edit page)
+  page.lines
+}
+
+fn Game.act(edit self, line: Str, edit page: Page) {
+  if @desk.is_asking() and not line.equals_no_case_ascii("quit") {
+    @answer(line, edit page)
+  } else if not line.is_empty() {
+    (verb, rest) = command.parse(line)
+    @run(verb, rest, edit page)
+  }
+}
+
+fn Game.run(edit self, verb: Command, rest: Str, edit page: Page) {
+  match verb {
+    :sample => @start_sample(edit page)
+    :new => @start_blank(edit page)
+    :forms => list_forms(rest, edit page)
+    :add => @add(rest, edit page)
+    :edit => @reword(rest, edit page)
+    :cut => @cut(rest, edit page)
+    :move => @move(rest, edit page)
+    :draft => @show_draft(edit page)
+    :help => command.help(edit page)
+    :quit => @quit(edit page)
+  }
+}
+
+fn Game.quit(edit self, edit page: Page) {
+  @desk.cancel()
+  @is_over = true
+  page.say("You have broken the chain. Nothing happens, so far.")
+}
