@@ -11,9 +11,16 @@ pub table Command | arguments: Str | purpose: Str {
   cut             | "N"            | "take sentence N out"
   move            | "N TO"         | "put sentence N somewhere else"
   draft           | ""             | "look at your letter"
+  send            | "[NAME, ...]"  | "post it to eight people, or to those you name"
+  wait            | "[DAYS]"       | "let time pass, until there's news for you"
+  mailbox         | ""             | "list the copies that have come back"
+  read            | "[N]"          | "open one of them"
+  revise          | "[N]"          | "make one your draft, in place of the one you have"
   help            | ""             | "show this list"
   quit            | ""             | "leave town for good"
 }
+
+pub fn Command.acts_on_draft(self) -> Bool { self is :add | :edit | :cut | :move | :send }
 
 // Splits a line into its command and the rest.
 pub fn parse(line: Str) -> (Command, Str) {

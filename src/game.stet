@@ -1,17 +1,26 @@
 // The game as the player meets it: one line in, and a few lines out.
 import printf
 import unicode
+import ./archive { CopyId, Hand }
 import ./command { Command, first_word }
 import ./desk { Desk }
 import ./forms
 import ./page { Page }
+import ./reading { Verdict }
 import ./refusal { Refusal }
 import ./sentence { Kind, word_count, wording }
+import ./town { PersonId }
 import ./world { World }
 
-part game_writing
+part game_writing, game_post
 
-pub type Game { seed: Int, world: World, desk: Desk, pub readonly is_over: Bool = false }
+pub type Game {
+  seed: Int,
+  world: World,
+  desk: Desk,
+  open_mail: CopyId? = none,  // What the player is looking at, if it isn't the draft.
+  pub readonly is_over: Bool = false,
+}
 
 pub fn Game.new(seed: Int) -> Game {
   world = World.new(seed)
@@ -50,6 +59,11 @@ fn Game.act(edit self, line: Str, edit page: Page) {
 }
 
 fn Game.run(edit self, verb: Command, rest: Str, edit page: Page) {
+  // The numbers on the screen are the mail's, so they'd pick the wrong sentence of the draft.
+  if verb.acts_on_draft() and @open_mail is not none {
+    fail Refusal { message: "Type `revise` to work on this copy, or `draft` to go back to yours." }
+  }
+
   match verb {
     :sample => @start_sample(edit page)
     :new => @start_blank(edit page)
@@ -59,6 +73,11 @@ fn Game.run(edit self, verb: Command, rest: Str, edit page: Page) {
     :cut => @cut(rest, edit page)
     :move => @move(rest, edit page)
     :draft => @show_draft(edit page)
+    :send => @send(rest, edit page)
+    :wait => @wait(rest, edit page)
+    :mailbox => @list_mail(edit page)
+    :read => @read(rest, edit page)
+    :revise => @revise(rest, edit page)
     :help => command.help(edit page)
     :quit => @quit(edit page)
   }

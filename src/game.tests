@@ -28,3 +28,48 @@ test "control characters don't reach the terminal" {
   var game = Game.new(1)
   expect game.play("add charm \u{1b}[2J").ends_with("1. \u{fffd}[2J.")
 }
+
+fn Game.wait_for_mail(edit self) {
+  before = @world.mailbox.size
+  while @world.mailbox.size == before {
+    expect not @world.is_quiet()
+    _ = @play("wait")
+  }
+}
+
+test "a letter comes back, is revised, and comes back again" {
+  var game = Game.new(1)
+  expect game.play("mailbox") == "Your mailbox is empty."
+  expect game.play("read") == "There's no envelope yet."
+  _ = game.play("sample|send")
+  game.wait_for_mail()
+  expect game.play("read").contains("your letter 1, after")
+  expect game.play("cut 1") == "Type `revise` to work on this copy, or `draft` to go back to yours."
+
+  opened = game.play("read 1")
+  _ = game.play("wait 14|revise 1|add promise I swear by heaven: love, gold and health today|send")
+  expect game.world.archive.copies[game.world.sent[1]].parent == game.world.mailbox[0]
+  expect game.play("read 1") == opened
+  while not game.play("mailbox").contains("your letter 2") {
+    expect game.world.day < 100
+    game.wait_for_mail()
+  }
+}
+
+test "a letter goes to everyone named, or to nobody" {
+  var game = Game.new(1)
+  expect game.play("send") == "Your page is blank. Try `sample`."
+  expect game.play("sample|send ada, Zorro") == "Nobody in town is called \"Zorro\"."
+  expect game.world.is_quiet()
+  expect game.play("send ada, Hugo, ADA")
+    == "After dark, you post letter 1 to Ada and Hugo. Now `wait`."
+}
+
+test "a wait stops at its last day, or at news" {
+  var game = Game.new(1)
+  expect game.play("wait 2") == "Day 3 Nothing for you today."
+  report = game.play("add charm hello|send Ada|wait 1000")
+  expect report.contains("dropped it: they saw no instruction to pass it on.")
+  expect report.ends_with("The last copy is gone, and the chain is broken.")
+  expect game.play("wait 9223372036854775807").contains("Luck!")
+}

@@ -2,6 +2,7 @@
 part of game
 
 fn Game.show_draft(edit self, edit page: Page) {
+  @open_mail = none
   if @desk.draft.is_empty() {
     page.say("Your page is blank. Type `forms` to see what you can add.")
     return
@@ -26,6 +27,7 @@ fn Game.start_sample(edit self, edit page: Page) {
 
   @desk = desk
   @show_draft(edit page)
+  page.say("You can `add`, `edit`, `cut` or `move` sentences, and then `send` it.")
 }
 
 fn list_forms(typed: Str, edit page: Page) {

@@ -15,7 +15,8 @@ pub fn Page.gap(edit self) { @lines.push("") }
 // Hangs the text beside its label.
 pub fn Page.item(edit self, label: Str, text: Str) {
   indent = unicode.display_width(label)
-  rows = wrapping.at_spaces(text, F64(width - indent), word => F64(unicode.display_width(word)))
+  flowing = text.replace("\n", " ")
+  rows = wrapping.at_spaces(flowing, F64(width - indent), word => F64(unicode.display_width(word)))
   for at, row in rows {
     @lines.push(if at == 0 { "{label}{row}" } else { "{" ".repeat(indent)}{row}" })
   }

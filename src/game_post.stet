@@ -1,0 +1,143 @@
+// The commands that send letters, pass the time and open the mail.
+part of game
+
+const first_recipients = 8
+
+fn Game.send(edit self, typed: Str, edit page: Page) {
+  if @desk.draft.is_empty() {
+    fail Refusal { message: "Your page is blank. Try `sample`." }
+  }
+
+  recipients = if typed.is_empty() {
+    @world.pick_recipients(first_recipients)
+  } else {
+    @addressees(typed)
+  }
+
+  @world.send(@desk.parent, @desk.draft, recipients)
+  @desk = Desk.new(@world.archive, @world.sent.last())
+
+  names = recipients.map(id => @world.town.people[id].first_name)
+  page.say("After dark, you post letter {@world.sent.size} to {listed(names)}. Now `wait`.")
+}
+
+fn Game.addressees(self, typed: Str) -> List<PersonId> {
+  var people = List<PersonId>()
+  for name in typed.split(',') { _ = people.push_unique(@person_named(name.trim())) }
+  people
+}
+
+fn Game.person_named(self, name: Str) -> PersonId {
+  @world.town.find(name) else fail Refusal { message: "Nobody in town is called \"{name}\"." }
+}
+
+fn listed(names: [Text]) -> Text {
+  if names.size < 2 { return names.join("") }
+  "{names[..names.size - 1].join(", ")} and {names[names.size - 1]}"
+}
+
+// Even a wait with no number ends, since the player's own luck is news.
+fn Game.wait(edit self, typed: Str, edit page: Page) {
+  days: Int? = if typed.is_empty() { none } else { refusal.positive(typed) }
+  start = @world.day
+  loop {
+    has_news = @live_a_day(edit page)
+    if has_news { return }
+    if days == @world.day - start { break }
+  }
+
+  @log_day("Nothing for you today.", edit page)
+}
+
+// Returns true if something happened that the player may want to act on.
+fn Game.live_a_day(edit self, edit page: Page) -> Bool {
+  readings = @world.readings.size
+  mail = @world.mailbox.size
+  strokes = @world.player_diary.size
+  was_quiet = @world.is_quiet()
+  @world.next_day()
+
+  for seen in @world.readings[readings..] {
+    if @world.archive.copies[seen.copy_id].copyist is :player {
+      @log_day("{@world.town.people[seen.reader].name()} {outcome(seen.verdict)}.", edit page)
+    }
+  }
+
+  var news = @world.player_diary[strokes..].map(
+    stroke => "Luck! You write in your diary: \"I {stroke.event}.\""
+  )
+  for at in mail..@world.mailbox.size {
+    news.push("An envelope lands in your mailbox. Type `read {at + 1}`.")
+  }
+
+  if @world.is_quiet() and not was_quiet {
+    news.push("The last copy is gone, and the chain is broken.")
+  }
+
+  for text in news { @log_day(text, edit page) }
+  not news.is_empty()
+}
+
+fn Game.log_day(self, text: Str, edit page: Page) { page.item(day_label(@world.day), text) }
+
+fn day_label(day: Int) -> Text { "Day {day} ".pad_end(8) }
+
+fn outcome(verdict: Verdict) -> Text {
+  match verdict {
+    :passes(copies, lure) => "sent {copies.with_noun("copy", "copies")}: {lure.reason}"
+    :drops(excuse) => "dropped it: they {excuse.reason}"
+  }
+}
+
+fn Game.list_mail(self, edit page: Page) {
+  if @world.mailbox.is_empty() { page.say("Your mailbox is empty.") }
+  for at, id in @world.mailbox { page.numbered(at, @postmark(id)) }
+}
+
+fn Game.postmark(self, id: CopyId) -> Text {
+  letter = @world.archive.copies[id]
+  (source, hands) = @world.archive.source(id)
+  number = (@world.sent.find(source) else panic("the player's letters were all sent")) + 1
+  "Day {letter.day}, from {@name_of(letter.copyist)}: your letter {number}, after {hands} copyists."
+}
+
+fn Game.name_of(self, hand: Hand) -> Text {
+  match hand {
+    :player => "You"
+    :townsperson(id) => @world.town.people[id].name()
+  }
+}
+
+fn Game.read(edit self, typed: Str, edit page: Page) {
+  id = @mail_numbered(typed)
+  @open_mail = id
+  page.say(@postmark(id))
+  page.gap()
+
+  as_sent = @world.archive.sentences_of(@world.archive.source(id).0)
+  returned = @world.archive.sentences_of(id)
+  for at, line in returned {
+    is_yours = as_sent.any(other => other.id == line.id)
+    page.numbered(
+      at,
+      line.text(),
+      if as_sent.has(line) { " " } else if is_yours { "~" } else { "+" },
+    )
+  }
+
+  lost = as_sent.count(line => not returned.any(other => other.id == line.id))
+  page.gap()
+  page.say("(~ reworded, + new, {lost.with_noun("sentence")} lost.)")
+}
+
+// With no number, it's the latest.
+fn Game.mail_numbered(self, typed: Str) -> CopyId {
+  if typed.is_empty() and @world.mailbox.last() is some(latest) { return latest }
+  @world.mailbox[refusal.position(typed, @world.mailbox.size, "envelope")]
+}
+
+fn Game.revise(edit self, typed: Str, edit page: Page) {
+  id = if typed.is_empty() and @open_mail is some(open) { open } else { @mail_numbered(typed) }
+  @desk = Desk.new(@world.archive, id)
+  @show_draft(edit page)
+}
