@@ -73,3 +73,10 @@ test "a wait stops at its last day, or at news" {
   expect report.ends_with("The last copy is gone, and the chain is broken.")
   expect game.play("wait 9223372036854775807").contains("Luck!")
 }
+
+test "the player is told when the town is tired" {
+  var game = Game.new(1)
+  expect not game.play("sample|send").contains("weary")
+  while game.world.day < 20 { _ = game.play("wait 1") }
+  expect game.play(each("send", "revise")).contains("people are weary of copying")
+}

@@ -19,6 +19,18 @@ fn Game.send(edit self, typed: Str, edit page: Page) {
 
   names = recipients.map(id => @world.town.people[id].first_name)
   page.say("After dark, you post letter {@world.sent.size} to {listed(names)}. Now `wait`.")
+  @warn_of_weariness(edit page)
+}
+
+// Without this, a good letter that's sent into a tired town would seem to have failed on its words.
+fn Game.warn_of_weariness(self, edit page: Page) {
+  weary = @world.town.everyone().count(id => @world.is_weary(id))
+  if weary * 2 > @world.town.people.size {
+    page.say("""
+      Just now, {weary} people are weary of copying. A letter goes further in a rested town, and you
+      can always send it again.
+      """)
+  }
 }
 
 fn Game.addressees(self, typed: Str) -> List<PersonId> {
@@ -140,4 +152,5 @@ fn Game.revise(edit self, typed: Str, edit page: Page) {
   id = if typed.is_empty() and @open_mail is some(open) { open } else { @mail_numbered(typed) }
   @desk = Desk.new(@world.archive, id)
   @show_draft(edit page)
+  @warn_of_weariness(edit page)
 }

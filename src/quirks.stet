@@ -8,7 +8,8 @@ pub type Retelling = struck_out(Motive) | reworded(List<Phrase>, Motive)
 
 const strike_chance = 0.3
 const belief_chance = 0.35
-const misreading_chance = 0.03
+const word_slip_chance = 0.012
+const name_slip_chance = 0.08
 
 // Makes at most one change to a sentence, so that each change has one motive.
 pub fn retell(person: Person, sentence: Sentence, edit rng: Rng) -> Retelling? {
@@ -33,7 +34,13 @@ table objection(temper: Temper, kind: Kind) -> Motive? {
 }
 
 fn alter(person: Person, phrase: Phrase, edit rng: Rng) -> (Phrase, Motive)? {
-  if rng.chance(misreading_chance) { return (try misread(phrase, edit rng), :misread) }
+  slip_chance = if phrase is :detail(:name | :place, _) {
+    name_slip_chance
+  } else {
+    word_slip_chance
+  }
+
+  if rng.chance(slip_chance) { return (try misread(phrase, edit rng), :misread) }
   if not rng.chance(belief_chance) { return none }
   match (person.temper, phrase) {
     (:devout, :detail(:name, name)) if not name.starts_with("Saint ") =>

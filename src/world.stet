@@ -8,11 +8,11 @@ import ./sentence { Sentence, wording }
 import ./town { PersonId, Town }
 
 const daily_luck = 0.025
-const weary_days = 14
+const weary_days = 21
 
 // A copy is distant once it has been through this many hands since the player's.
 const distant_hands = 4
-const return_chance = 0.3
+const return_chance = 0.5
 const days_between_returns = 12
 
 data Envelope { copy_id: CopyId, to: PersonId, arrives: Int, decided_on: Int }
