@@ -15,6 +15,8 @@ pub table Command | arguments: Str | purpose: Str {
   wait            | "[DAYS]"       | "let time pass, until there's news for you"
   mailbox         | ""             | "list the copies that have come back"
   read            | "[N]"          | "open one of them"
+  who             | "N"            | "ask who changed sentence N of the letter in view"
+  history         | ""             | "see every change to it, including what was lost"
   revise          | "[N]"          | "make one your draft, in place of the one you have"
   help            | ""             | "show this list"
   quit            | ""             | "leave town for good"

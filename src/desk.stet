@@ -1,5 +1,6 @@
 // The player's writing desk: the draft, and the sentence whose blanks are being filled in.
 import ./archive { Archive, CopyId }
+import ./changes { Change }
 import ./forms
 import ./luck { Luck }
 import ./page { Page }
@@ -62,6 +63,8 @@ pub fn Desk.move(edit self, from: Size, to: Size) {
   sentence = @draft.remove(from)
   @draft.insert(to, sentence)
 }
+
+pub fn Desk.unsent_changes(self) -> List<Change> { changes.between(@inherited, @draft) }
 
 pub fn Desk.is_asking(self) -> Bool { @unfinished is not none }
 

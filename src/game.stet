@@ -2,6 +2,7 @@
 import printf
 import unicode
 import ./archive { CopyId, Hand }
+import ./changes { Change }
 import ./command { Command, first_word }
 import ./desk { Desk }
 import ./forms
@@ -12,7 +13,7 @@ import ./sentence { Kind, word_count, wording }
 import ./town { PersonId }
 import ./world { World }
 
-part game_writing, game_post
+part game_writing, game_post, game_asking
 
 pub type Game {
   seed: Int,
@@ -77,6 +78,8 @@ fn Game.run(edit self, verb: Command, rest: Str, edit page: Page) {
     :wait => @wait(rest, edit page)
     :mailbox => @list_mail(edit page)
     :read => @read(rest, edit page)
+    :who => @who(rest, edit page)
+    :history => @history(edit page)
     :revise => @revise(rest, edit page)
     :help => command.help(edit page)
     :quit => @quit(edit page)

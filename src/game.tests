@@ -80,3 +80,39 @@ test "the player is told when the town is tired" {
   while game.world.day < 20 { _ = game.play("wait 1") }
   expect game.play(each("send", "revise")).contains("people are weary of copying")
 }
+
+test "the player's own changes are credited to the player, sent or not" {
+  var game = Game.new(1)
+  expect game.play("history") == "This letter has no history until you send it."
+  _ = game.play("add charm a|add charm b|add charm c|send|edit 1 x|move 1 2|send|edit 2 y|cut 3")
+  expect game.play("who 2")
+    == "Day 1 You wrote it. + A. Day 1 You reworded it. - A. + X. Unsent You reworded it. - X. + Y."
+  expect game.play("history")
+    == [
+      "It passed through these hands: You > You.",
+      "Day 1 You reworded it. - A. + X.",
+      "Day 1 You put the sentences in a new order.",
+      "Unsent You reworded it. - X. + Y.",
+      "Unsent You cut it. - C.",
+    ].join(" ")
+}
+
+test "the last person named for a sentence is the one whose copy first had those words" {
+  var game = Game.new(each(1..=3))
+  _ = game.play("sample|send")
+  game.wait_for_mail()
+  _ = game.play("read 1")
+
+  shelf = game.world.archive
+  for at, text in wording(shelf.sentences_of(game.world.mailbox[0])) {
+    var id = game.world.mailbox[0]
+    while shelf.copies[id].parent is some(parent)
+        and wording(shelf.sentences_of(parent)).has(text) {
+      id = parent
+    }
+
+    latest = game.play("who {at + 1}").split_text("Day ").last() else panic("it has an author")
+    expect latest.starts_with("{shelf.copies[id].day} {game.name_of(shelf.copies[id].copyist)} ")
+    expect latest.ends_with("+ {text}")
+  }
+}

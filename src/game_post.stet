@@ -139,7 +139,9 @@ fn Game.read(edit self, typed: Str, edit page: Page) {
 
   lost = as_sent.count(line => not returned.any(other => other.id == line.id))
   page.gap()
-  page.say("(~ reworded, + new, {lost.with_noun("sentence")} lost.)")
+  page.say(
+    "(~ reworded, + new, {lost.with_noun("sentence")} lost.) Try `who 1`, `history` or `revise`."
+  )
 }
 
 // With no number, it's the latest.
