@@ -90,6 +90,22 @@ pub fn Archive.source(self, id: CopyId) -> (CopyId, Int) {
   (line[hands], hands)
 }
 
+// The source of every copy, found in one pass.
+pub fn Archive.sources(self) -> List<CopyId> {
+  var sources = List<CopyId>()
+  for id, letter in @copies {
+    sources.push(
+      if letter.copyist is not :player and letter.parent is some(parent) {
+        sources[parent]
+      } else {
+        id
+      }
+    )
+  }
+
+  sources
+}
+
 pub fn Archive.sentences_of(self, id: CopyId?) -> List<Sentence> {
   if id is some(known) { @copies[known].sentences } else { [] }
 }

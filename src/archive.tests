@@ -30,5 +30,6 @@ test "neither a cousin nor a faithful copyist gets the credit" {
 test "hands are counted from the player's last revision" {
   expect family().source(3) == (0, 2)
   expect family().source(4) == (4, 0)
+  expect family().sources() == [0, 0, 0, 0, 4]
   expect family().next_generation(4) == 4 and family().next_generation(none) == 0
 }

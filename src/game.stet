@@ -6,8 +6,8 @@ import ./changes { Change }
 import ./command { Command, first_word }
 import ./desk { Desk }
 import ./forms
-import ./page { Page }
-import ./reading { Verdict }
+import ./gossip
+import ./page { Page, listed }
 import ./refusal { Refusal }
 import ./sentence { Kind, word_count, wording }
 import ./town { PersonId }
@@ -81,6 +81,9 @@ fn Game.run(edit self, verb: Command, rest: Str, edit page: Page) {
     :who => @who(rest, edit page)
     :history => @history(edit page)
     :revise => @revise(rest, edit page)
+    :news => gossip.news(@world, edit page)
+    :town => gossip.directory(@world, edit page)
+    :visit => gossip.visit(@world, @person_named(rest), edit page)
     :help => command.help(edit page)
     :quit => @quit(edit page)
   }

@@ -116,3 +116,18 @@ test "the last person named for a sentence is the one whose copy first had those
     expect latest.ends_with("+ {text}")
   }
 }
+
+test "news and visits tell what became of a letter" {
+  var game = Game.new(1)
+  _ = game.play("add charm hello|send Ada, Hugo")
+  expect game.play("news").ends_with("passed on 0 times, with 2 in the post. In 2 of 2: Hello.")
+  expect game.play("wait|news").ends_with(
+    [
+      "Letter 1 has reached 2 people and been passed on 0 times, with 0 in the post.",
+      "Dropped 2 times: they saw no instruction to pass it on.",
+    ].join(" ")
+  )
+  expect game.play("visit ada").contains("and dropped it: they saw no instruction")
+  expect not game.play("visit Zelda").contains("Last read")
+  expect game.respond("town").size == 65
+}

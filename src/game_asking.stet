@@ -27,7 +27,7 @@ fn Game.tell_changes(self, edit page: Page, is_wanted: fn(Change) -> Bool) {
       if not is_wanted(credit.change) { continue }
       deed = @world.archive.motive(credit)?.deed else plain_deed(credit.change)
       day = @world.archive.copies[credit.copy_id].day
-      page.item(day_label(day), "{@name_of(credit.copyist)} {deed}.")
+      page.dated(day, "{@name_of(credit.copyist)} {deed}.")
       show_change(credit.change, edit page)
     }
   }

@@ -24,7 +24,7 @@ fn Game.send(edit self, typed: Str, edit page: Page) {
 
 // Without this, a good letter that's sent into a tired town would seem to have failed on its words.
 fn Game.warn_of_weariness(self, edit page: Page) {
-  weary = @world.town.everyone().count(id => @world.is_weary(id))
+  weary = @world.weary_count()
   if weary * 2 > @world.town.people.size {
     page.say("""
       Just now, {weary} people are weary of copying. A letter goes further in a rested town, and you
@@ -40,12 +40,8 @@ fn Game.addressees(self, typed: Str) -> List<PersonId> {
 }
 
 fn Game.person_named(self, name: Str) -> PersonId {
+  if name.is_empty() { fail Refusal { message: "Give a name. `town` lists them." } }
   @world.town.find(name) else fail Refusal { message: "Nobody in town is called \"{name}\"." }
-}
-
-fn listed(names: [Text]) -> Text {
-  if names.size < 2 { return names.join("") }
-  "{names[..names.size - 1].join(", ")} and {names[names.size - 1]}"
 }
 
 // Even a wait with no number ends, since the player's own luck is news.
@@ -58,7 +54,7 @@ fn Game.wait(edit self, typed: Str, edit page: Page) {
     if days == @world.day - start { break }
   }
 
-  @log_day("Nothing for you today.", edit page)
+  page.dated(@world.day, "Nothing for you today.")
 }
 
 // Returns true if something happened that the player may want to act on.
@@ -71,7 +67,7 @@ fn Game.live_a_day(edit self, edit page: Page) -> Bool {
 
   for seen in @world.readings[readings..] {
     if @world.archive.copies[seen.copy_id].copyist is :player {
-      @log_day("{@world.town.people[seen.reader].name()} {outcome(seen.verdict)}.", edit page)
+      page.dated(@world.day, "{@world.town.people[seen.reader].name()} {seen.verdict.outcome()}.")
     }
   }
 
@@ -86,19 +82,8 @@ fn Game.live_a_day(edit self, edit page: Page) -> Bool {
     news.push("The last copy is gone, and the chain is broken.")
   }
 
-  for text in news { @log_day(text, edit page) }
+  for text in news { page.dated(@world.day, text) }
   not news.is_empty()
-}
-
-fn Game.log_day(self, text: Str, edit page: Page) { page.item(day_label(@world.day), text) }
-
-fn day_label(day: Int) -> Text { "Day {day} ".pad_end(8) }
-
-fn outcome(verdict: Verdict) -> Text {
-  match verdict {
-    :passes(copies, lure) => "sent {copies.with_noun("copy", "copies")}: {lure.reason}"
-    :drops(excuse) => "dropped it: they {excuse.reason}"
-  }
 }
 
 fn Game.list_mail(self, edit page: Page) {

@@ -26,3 +26,14 @@ pub fn Page.item(edit self, label: Str, text: Str) {
 pub fn Page.numbered(edit self, at: Int, text: Str, mark: Str = " ") {
   @item("{mark}{"{at + 1}".pad_start(3)}. ", text)
 }
+
+pub fn Page.dated(edit self, day: Int, text: Str) { @item("Day {day} ".pad_end(8), text) }
+
+pub fn Page.table(edit self, rows: [List<Text>]) {
+  for row in unicode.format_table(rows, []).lines() { @lines.push(row.trim_end()) }
+}
+
+pub fn listed(names: [Text]) -> Text {
+  if names.size < 2 { return names.join("") }
+  "{names[..names.size - 1].join(", ")} and {names[names.size - 1]}"
+}

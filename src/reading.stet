@@ -38,6 +38,13 @@ pub table Excuse | reason: Str {
 
 pub type Verdict = passes(copies: Int, Lure) | drops(Excuse)
 
+pub fn Verdict.outcome(self) -> Text {
+  match self {
+    :passes(copies, lure) => "sent {copies.with_noun("copy", "copies")}: {lure.reason}"
+    :drops(excuse) => "dropped it: they {excuse.reason}"
+  }
+}
+
 // The appeal that it takes to make anyone pick up a pen.
 const inertia = 4
 

@@ -105,6 +105,8 @@ pub fn World.is_weary(self, id: PersonId) -> Bool {
   @lives[id].last_copy is some(copy_id) and @day - @archive.copies[copy_id].day < weary_days
 }
 
+pub fn World.weary_count(self) -> Int { @town.everyone().count(id => @is_weary(id)) }
+
 fn World.pass_on(edit self, envelope: Envelope, reader: Reader, copies: Int) {
   parent = envelope.copy_id
   transcript = copying.copy_out(
