@@ -18,6 +18,7 @@ pub table Command | arguments: Str | purpose: Str {
   who             | "N"            | "ask who changed sentence N of the letter in view"
   history         | ""             | "see every change to it, including what was lost"
   revise          | "[N]"          | "make one your draft, in place of the one you have"
+  notebook        | ""             | "see the kinds of change that you've collected"
   news            | ""             | "hear how far your letters have spread, and why not further"
   town            | ""             | "list the townspeople"
   visit           | "NAME"         | "call on one, and hear of their luck"

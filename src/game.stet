@@ -7,6 +7,7 @@ import ./command { Command, first_word }
 import ./desk { Desk }
 import ./forms
 import ./gossip
+import ./notebook { Notebook }
 import ./page { Page, listed }
 import ./refusal { Refusal }
 import ./sentence { Kind, word_count, wording }
@@ -19,6 +20,7 @@ pub type Game {
   seed: Int,
   world: World,
   desk: Desk,
+  notebook: Notebook = Notebook.new(),
   open_mail: CopyId? = none,  // What the player is looking at, if it isn't the draft.
   pub readonly is_over: Bool = false,
 }
@@ -81,6 +83,7 @@ fn Game.run(edit self, verb: Command, rest: Str, edit page: Page) {
     :who => @who(rest, edit page)
     :history => @history(edit page)
     :revise => @revise(rest, edit page)
+    :notebook => @show_notebook(edit page)
     :news => gossip.news(@world, edit page)
     :town => gossip.directory(@world, edit page)
     :visit => gossip.visit(@world, @person_named(rest), edit page)

@@ -131,3 +131,19 @@ test "news and visits tell what became of a letter" {
   expect not game.play("visit Zelda").contains("Last read")
   expect game.respond("town").size == 65
 }
+
+test "the notebook fills from mail that's opened, and can be completed" {
+  var game = Game.new(1)
+  _ = game.play("sample|send")
+  game.wait_for_mail()
+  expect game.play("notebook").starts_with("You've collected 0 of 13")
+  expect game.play("read").contains("New in your `notebook`")
+  expect not game.play("read").contains("notebook")
+
+  while not game.play("wait|read").contains("Your collection is complete!") {
+    expect game.world.day < 500
+    if game.world.is_quiet() { _ = game.play("wait 21|sample|send") }
+  }
+
+  expect not game.play("notebook").contains("Not found yet")
+}

@@ -127,6 +127,7 @@ fn Game.read(edit self, typed: Str, edit page: Page) {
   page.say(
     "(~ reworded, + new, {lost.with_noun("sentence")} lost.) Try `who 1`, `history` or `revise`."
   )
+  @collect_specimens(id, edit page)
 }
 
 // With no number, it's the latest.
