@@ -51,6 +51,8 @@ const inertia = 4
 // What a reader sends if the letter gives no number.
 const customary_copies = 3
 
+const counted_nouns = "copy copies friend friends people others times"
+
 pub fn judge(reader: Reader, wording: [Text]) -> Verdict {
   // Nobody passes a letter on unless their own copy asks them to, or sends more than it asks for.
   claim if result is :passes(copies, _) {
@@ -64,9 +66,8 @@ pub fn judge(reader: Reader, wording: [Text]) -> Verdict {
 
   if reader.is_weary { return :drops(:weary) }
 
-  // Even someone who skims finds out what's wanted of them. The last instruction counts.
-  requests = wording.filter_map(text => request_in(text))
-  asked = requests.last() else return :drops(:unasked)
+  // Even someone who skims finds out what's wanted of them.
+  asked = copies_asked(wording) else return :drops(:unasked)
   needed = inertia + asked / (if reader.person.temper is :thrifty { 4 } else { 6 })
 
   heeded = wording[..sentences_read(reader.person.patience, wording)]
@@ -156,6 +157,14 @@ const dreadful_words = """
 
 const holy_words = "saint god heaven pray prayer bless blessed blessing angel angels amen holy"
 
+// The last instruction that gives a number counts, so a passing mention of the post can't undo it.
+fn copies_asked(wording: [Text]) -> Int? {
+  requests = wording.filter(text => request_in(text) is not none)
+  numbered =
+    requests.last_where(text => number_before(plain_words(text), counted_nouns) is not none)
+  request_in(try (numbered else requests.last()))
+}
+
 // How many copies a sentence asks for, or none if it isn't an instruction to pass the letter on.
 pub fn request_in(text: Str) -> Int? {
   words = plain_words(text)
@@ -165,8 +174,7 @@ pub fn request_in(text: Str) -> Int? {
   // "Don't" has been split at its apostrophe.
   if mentions(words[..verb].last_items(2), "not never no t") { return none }
   if mentions(words[verb + 1..].first_items(1), "no nothing") { return none }
-  copies =
-    number_before(words, "copy copies friend friends people others times") else customary_copies
+  copies = number_before(words, counted_nouns) else customary_copies
   if copies > 0 { copies } else { none }
 }
 

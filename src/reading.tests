@@ -59,3 +59,9 @@ test "instructions in the player's own words" {
   expect request_in(each("Do not copy this.", "Don't send it.", "Send no money.", "Send 0 copies."))
     is none
 }
+
+test "the last instruction with a number counts" {
+  expect judge(reader(:kindly), [gold, five, "Send 2 copies."]) == :passes(2, :hope)
+  expect judge(reader(:kindly), [gold, five, "One man forgot to send it."]) == :passes(5, :hope)
+  expect judge(reader(:kindly), [gold, "Pass it on."]) == :passes(3, :hope)
+}
