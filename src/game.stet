@@ -45,12 +45,14 @@ pub fn Game.welcome(self) -> List<Text> {
 }
 
 pub fn Game.respond(edit self, typed: Str) -> List<Text> {
-  line = printf.replace_control_chars(unicode.words(typed).join(" "))
   var page = Page.new()
-  @act(line, edit page) catch refused { page.say(refused.message) }
+  @act(tidied(typed), edit page) catch refused { page.say(refused.message) }
   @desk.ask(@world.player_diary, edit page)
   page.lines
 }
+
+// Leaves single spaces between the words, and nothing that's unsafe to print.
+fn tidied(typed: Str) -> Text { printf.replace_control_chars(unicode.words(typed).join(" ")) }
 
 fn Game.act(edit self, line: Str, edit page: Page) {
   if @desk.is_asking() and not line.equals_no_case_ascii("quit") {

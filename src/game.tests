@@ -147,3 +147,41 @@ test "the notebook fills from mail that's opened, and can be completed" {
 
   expect not game.play("notebook").contains("Not found yet")
 }
+
+table Word    | text: Str {
+  nothing     | ""
+  one         | "1"
+  pair        | "2 1"
+  zero        | "0"
+  huge        | "9223372036854775807"
+  promise     | "p1"
+  testimonial | "t2"
+  own_words   | "warning 3 days, and woe"
+  rewording   | "1 send 9223372036854775807 copies"
+  neighbor    | "Ada"
+  comma       | ","
+  cancel      | "cancel"
+}
+
+type Typed = order(Command, Word) | reply(Word) | noise(Command?, Text)
+
+test "no line crashes the game, and a refused one changes no letter" (lines: List<Typed>) {
+  var game = Game.new(1)
+  _ = game.play("sample")
+  for typed in lines {
+    line = match typed {
+      :order(verb, word) => "{verb.name} {word.text}"
+      :reply(word) => "{word.text}"
+      :noise(verb, text) => "{verb?.name else ""} {text}"
+    }
+
+    before = game
+    var page = Page.new()
+    game.act(tidied(line), edit page) catch _ {
+      expect game.desk == before.desk and game.world.archive == before.world.archive
+      expect game.world.day == before.world.day
+    }
+
+    game.desk.ask(game.world.player_diary, edit page)
+  }
+}
