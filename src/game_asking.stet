@@ -9,12 +9,10 @@ fn Game.who(self, typed: Str, edit page: Page) {
 
 fn Game.history(self, edit page: Page) {
   id = @last_posted() else fail Refusal { message: "This letter has no history until you send it." }
+  hands = @world.archive.ancestry(id).map(at => @name_of(@world.archive.copies[at].copyist))
+  page.say("It passed through these hands: {hands.reversed().join(" > ")}.")
 
   // An original's sentences are left out, since they aren't differences from anything.
-  line = @world.archive.ancestry(id).reversed()
-  page.say(
-    "It passed through these hands: {line.map(at => @name_of(@world.archive.copies[at].copyist)).join(" > ")}."
-  )
   @tell_changes(edit page, change => not (change is :added(added) and added.id.generation == 0))
 }
 
