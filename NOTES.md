@@ -15,3 +15,22 @@
 4. A copy never changes once it's posted. Revising one makes a new copy.
 5. What lands in my mailbox is a real, distant descendant of a letter that I sent.
 6. No line that I type crashes the game, and one that's refused leaves my letter as it was.
+
+## Other rules
+- A reader's choice has no dice in it. It follows from the text, who they are and their recent past.
+- Readers know a fixed list of English words, in src/reading.stet. Each kind of appeal counts once.
+- A sentence that starts after a reader's patience has run out can't sway them, and nor can one from
+  the last letter that they copied. An instruction is found wherever it stands.
+- The last instruction with a number counts. With no number a reader sends 3 copies, and nobody
+  sends more than 8, one for each friend. All of one person's copies are alike.
+- Someone who has copied a letter copies no other for 21 days.
+- A letter takes 1 or 2 days to arrive, and is decided on up to 6 days later.
+- Letters never bring luck. But luck from up to 7 days before a letter came, or while it waited,
+  makes its reader keener, and they add a testimonial if they copy it.
+- Copyists never skip an instruction for being dull. They may shorten or skip a testimonial.
+- The names and fates in origins and warnings are legend, which anyone may invent or garble.
+- Copies of one of the player's letters come back at least 12 days apart.
+- Old chains keep going when a new letter is sent. A revision keeps its parent's history.
+- `wait` stops early for mail, for the player's own luck, or when the last copy is dropped.
+- `new`, `sample` and `revise` replace the draft without asking.
+- While a blank is being asked for, every line but `cancel` and `quit` is its answer.
