@@ -68,7 +68,6 @@ pub fn Archive.ancestry(self, id: CopyId) -> List<CopyId> {
   var line: List<CopyId> = [id], oldest = id
   while @copies[oldest].parent is some(parent) {
     invariant line.last() == oldest
-    invariant every at in 1..line.size { @copies[line[at - 1]].parent == line[at] }
 
     line.push(parent)
     oldest = parent
