@@ -74,6 +74,37 @@ test "a wait stops at its last day, or at news" {
   expect game.play("wait 9223372036854775807").contains("Luck!")
 }
 
+// What comes of sending Ada a promise, and whatever these lines add to it.
+fn news_of_ada(lines: Str) -> Text {
+  var game = Game.new(7)
+  game.play("add promise Gold will come today, I swear by heaven|{lines}|send Ada|wait 4")
+}
+
+test "a reader finds the count in everyday phrases" {
+  (lines, sent) = each(
+    ("add instruction Send this to 5 of your friends", "5 copies"),
+    ("add instruction Make 7 handwritten copies", "7 copies"),
+    ("add instruction Send this to six of your very best neighbours", "6 copies"),
+    ("add instruction Send this to 6 of your very best old friends", "3 copies"),
+    ("add instruction Send this within 6 days to your friends", "3 copies"),
+    ("add instruction Send 5 copies|add warning One man forgot to send copies", "5 copies"),
+    ("add instruction Send 5 copies|add instruction Pass this to one good friend", "1 copy"),
+  )
+  expect news_of_ada(lines)
+    == [
+      "Day 5 Ada Tibbs sent {sent}: it spoke of the very thing they hope for.",
+      "Day 5 Nothing for you today.",
+    ].join(" ")
+}
+
+test "a reader balks at a large count, however it's put" {
+  expect news_of_ada("add instruction Send this to 500 {each("friends", "of your friends")}")
+    == [
+      "Day 5 Ada Tibbs dropped it: they balked at so many copies.",
+      "Day 5 The last copy is gone, and the chain is broken.",
+    ].join(" ")
+}
+
 test "the player is told when the town is tired" {
   var game = Game.new(1)
   expect not game.play("sample|send").contains("weary")
