@@ -11,6 +11,10 @@ test "only instructions ask for copies, and only testimonials tell of luck" {
   expect entry.phrases.has(:detail(:luck, "")) == (entry.kind is :testimonial)
 }
 
+test "each instruction asks for the number that it suggests" {
+  expect catalog.filter_map(entry => reading.request_in(joined(entry.phrases))) == [5, 7, 4]
+}
+
 test "own words have their amounts and afterthought picked out" {
   expect own_words("Send 5 copies, and be quick!")
     == [Phrase.fixed("Send "), :amount(:copies, 5), :aside(", and be quick!")]

@@ -51,13 +51,33 @@ const inertia = 4
 // What a reader sends if the letter gives no number.
 const customary_copies = 3
 
-const counted_nouns = "copy copies friend friends people others times"
+const asking_words = word_list("send copy copies pass post mail forward share")
+
+const counted_words =
+  word_list("copy copies friend friends people persons others neighbors neighbours times")
+
+const time_words =
+  word_list("minute minutes hour hours day days week weeks month months year years")
 
 pub fn judge(reader: Reader, wording: [Text]) -> Verdict {
   // Nobody passes a letter on unless their own copy asks them to, or sends more than it asks for.
   claim if result is :passes(copies, _) {
     any text in wording { request_in(text) is some(asked) and copies <= asked }
   }
+
+  // They send the count that it gives, as far as their friends go.
+  claim if result is :passes(copies, _) {
+    copies_asked(wording) is some(asked) and copies == min(asked, reader.person.friends.size)
+  }
+
+  // That count is the work that they weigh against the letter's appeal.
+  claim if not reader.is_weary and copies_asked(wording) is some(asked) {
+    (result is :passes(_, _))
+      == (appeal(reader, lures_felt(reader, wording)) >= effort(reader, asked))
+  }
+
+  // No wording can talk anyone into a hundred copies.
+  claim if copies_asked(wording) is some(asked) and asked >= 100 { result is :drops(_) }
 
   // What swayed them is in their own copy.
   claim if result is :passes(_, lure) {
@@ -68,10 +88,8 @@ pub fn judge(reader: Reader, wording: [Text]) -> Verdict {
 
   // Even someone who skims finds out what's wanted of them.
   asked = copies_asked(wording) else return :drops(:unasked)
-  needed = inertia + asked / (if reader.person.temper is :thrifty { 4 } else { 6 })
-
-  heeded = wording[..sentences_read(reader.person.patience, wording)]
-  felt = lures(reader, heeded.filter(text => not reader.remembered.has(text)))
+  needed = effort(reader, asked)
+  felt = lures_felt(reader, wording)
   strongest = felt.min_by(lure => -weight(lure, reader.person.temper))
   if strongest is some(lure) and appeal(reader, felt) >= needed {
     return :passes(min(asked, reader.person.friends.size), lure)
@@ -80,9 +98,23 @@ pub fn judge(reader: Reader, wording: [Text]) -> Verdict {
   welcome = felt.filter(lure => weight(lure, reader.person.temper) > 0)
   if appeal(reader, felt) >= inertia { return :drops(:too_much_work) }
   if appeal(reader, welcome) >= needed { return :drops(:offended) }
-  if appeal(reader, lures(reader, heeded)) >= needed { return :drops(:stale) }
+  if appeal(reader, lures(reader, heeded(reader, wording))) >= needed { return :drops(:stale) }
   if appeal(reader, lures(reader, wording)) >= needed { return :drops(:too_long) }
   :drops(:unmoved)
+}
+
+// The appeal that it takes to make a reader send this many copies.
+fn effort(reader: Reader, copies: Int) -> Int {
+  inertia + copies / (if reader.person.temper is :thrifty { 4 } else { 6 })
+}
+
+// The lures in the sentences that a reader gets to, and hasn't tried before.
+fn lures_felt(reader: Reader, wording: [Text]) -> List<Lure> {
+  lures(reader, heeded(reader, wording).filter(text => not reader.remembered.has(text)))
+}
+
+fn heeded(reader: Reader, wording: [Text]) -> [Text] {
+  wording[..sentences_read(reader.person.patience, wording)]
 }
 
 // How many sentences someone starts on before their patience runs out.
@@ -125,6 +157,23 @@ table weight(lure: Lure, temper: Temper) -> Int {
 
 // Each lure counts once, however often a letter repeats it.
 fn lures(reader: Reader, wording: [Text]) -> List<Lure> {
+  claim every lure in result {
+    any text in wording { has_lure(reader, text, lure) }
+  }
+
+  // Repetition can't raise a letter's appeal without limit.
+  claim total_weight(reader, result) <= 14 by {
+    spec temper = reader.person.temper
+    filter_sum(
+      Lure.all,
+      lure => wording.any(text => has_lure(reader, text, lure)),
+      lure => max(weight(lure, temper), 0),
+    )
+    sum_le(result, lure => weight(lure, temper), lure => max(weight(lure, temper), 0))
+    prove Lure.all.sum(lure => max(weight(lure, temper), 0)) <= 14 by { cases temper }
+    prove result.sum(lure => max(weight(lure, temper), 0)) <= 14
+  }
+
   Lure.all.filter(lure => wording.any(text => has_lure(reader, text, lure)))
 }
 
@@ -157,25 +206,62 @@ const dreadful_words = """
 
 const holy_words = "saint god heaven pray prayer bless blessed blessing angel angels amen holy"
 
-// The last instruction that gives a number counts, so a passing mention of the post can't undo it.
+// The last instruction that gives a count wins, so a passing mention of the post can't undo it.
 fn copies_asked(wording: [Text]) -> Int? {
+  claim (result is none) == every text in wording { request_in(text) is none }
+  claim every at, text in wording {
+    if gives_count(text)
+        and every later in at + 1..wording.size { not gives_count(wording[later]) } {
+      result == count_in(plain_words(text))
+    }
+  }
+
+  claim if every text in wording { not gives_count(text) } { result is none or result == 3 }
+
   requests = wording.filter(text => request_in(text) is not none)
-  numbered =
-    requests.last_where(text => number_before(plain_words(text), counted_nouns) is not none)
+  numbered = requests.last_where(text => count_in(plain_words(text)) is not none)
   request_in(try (numbered else requests.last()))
+}
+
+spec fn gives_count(text: Text) -> Bool {
+  request_in(text) is not none and count_in(plain_words(text)) is not none
 }
 
 // How many copies a sentence asks for, or none if it isn't an instruction to pass the letter on.
 pub fn request_in(text: Str) -> Int? {
   words = plain_words(text)
-  verb =
-    try words.find_where(word => is_among(word, "send copy copies pass post mail forward share"))
+  verb = try words.find_where(word => asking_words.has(word))
 
   // "Don't" has been split at its apostrophe.
   if mentions(words[..verb].last_items(2), "not never no t") { return none }
   if mentions(words[verb + 1..].first_items(1), "no nothing") { return none }
-  copies = number_before(words, counted_nouns) else customary_copies
+  copies = count_in(words) else customary_copies
   if copies > 0 { copies } else { none }
+}
+
+// The first number in a sentence that counts copies, or the people to send them to.
+fn count_in(words: [Text]) -> Int? {
+  claim (result is none) == every at in 0..words.size { not is_count(words, at) }
+  claim every at, word in words {
+    if is_count(words, at) and every earlier in 0..at { not is_count(words, earlier) } {
+      result == number_of(word)
+    }
+  }
+
+  number_before(words, "copy copies friend friends people others times")
+}
+
+// The rule for a count, as README.md gives it.
+spec fn is_count(words: [Text], at: Int) -> Bool {
+  0 <= at < words.size
+    and number_of(words[at]) is not none
+    and any end in at + 1..min(at + 6, words.size) {
+      counted_words.has(words[end]) and every between in at + 1..end {
+        number_of(words[between]) is none
+          and not asking_words.has(words[between])
+          and not time_words.has(words[between])
+      }
+    }
 }
 
 // The first number that's followed by one of these nouns.
@@ -219,3 +305,5 @@ fn mentions(words: [Text], vocabulary: Str) -> Bool {
 }
 
 fn is_among(word: Str, vocabulary: Str) -> Bool { vocabulary.words().has(word) }
+
+fn word_list(vocabulary: Str) -> List<Text> { vocabulary.words().map(word => "{word}") }

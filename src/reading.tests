@@ -65,3 +65,63 @@ test "the last instruction with a number counts" {
   expect judge(reader(:kindly), [gold, five, "One man forgot to send it."]) == :passes(5, :hope)
   expect judge(reader(:kindly), [gold, "Pass it on."]) == :passes(3, :hope)
 }
+
+// The claims share their lists of words with the code, so these tests spell the words out again.
+const counted = "copy copies friend friends people persons others neighbors neighbours times"
+
+test "a counted word is found up to five words after its number, and no further" {
+  noun = each(counted.words().list())
+  gap = each(0..=6)
+  expect request_in("Send this to 7 {"dear ".repeat(gap)}{noun}.") == if gap < 5 { 7 } else { 3 }
+}
+
+test "other words aren't counted" {
+  expect request_in("Send 7 good {each("letters", "person", "neighbor", "time", "friendships")}.")
+    == 3
+}
+
+test "an asking word or a word of time parts a number from its counted word" {
+  parting = "send pass post mail forward share minute minutes hour hours day days week weeks month months year years"
+  before = each(0..=3)
+  between = "{"dear ".repeat(before)}{each(parting.words().list())} {"dear ".repeat(3 - before)}"
+  expect request_in("Send 7 {between}friends.") == 3
+  expect request_in("Send 7 {between}friends, or 2 others.") == 2
+}
+
+test "the count is the first number that has a counted word to itself" {
+  expect request_in("Send this to 4 or FIVE of your friends.") == 5
+  expect request_in("Send 2 neat copies to 6 good friends.") == 2
+  expect request_in("Within 2 weeks, send this to 6 of your friends.") == 6
+  expect request_in("To 6 of your friends, send this.") == 6
+  expect request_in("Send this to friends, 6.") == 3
+}
+
+test "a count doesn't make a sentence ask" {
+  expect request_in(
+    each(
+      "I have 5 good friends.",
+      "Don't send this to 5 of your friends.",
+      "Send this to 0 of your friends.",
+    )
+  ) is none
+}
+
+test "a deadline's number still has to stand next to its days" {
+  expect has_lure(reader(:kindly), "Within 4 days.", :deadline)
+  expect not has_lure(reader(:kindly), "Within 4 short days.", :deadline)
+}
+
+// None of these sways a reader.
+type Filler = of | your | very | best | handwritten
+type Fillers = List<Filler> where it.size <= 4
+
+test "the words between a number and its counted word don't change the work" (
+  between: Fillers,
+  count: u8,
+  temper: Temper,
+) {
+  promise = "Gold will come today, I swear by heaven."
+  spread = "Send this to {count} {between.map(word => word.name).join(" ")} friends."
+  expect judge(reader(temper), [promise, spread])
+    == judge(reader(temper), [promise, "Send this to {count} friends."])
+}

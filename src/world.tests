@@ -95,6 +95,24 @@ test "the same words get the same verdicts, whatever they descend from or were b
   expect verdicts(catching_letter(), dull).all(verdict => verdict == :drops(:unmoved))
 }
 
+test "each copyist posts the count that the letter gives, and no more" {
+  (instruction, count) =
+    each(("pass this to one good friend", 1), ("send this to 5 of your friends", 5))
+  var world = World.new(each(1..=3))
+  letter = [
+    line(0, "gold, love and health will come today, I swear by heaven"),
+    line(1, instruction),
+  ]
+  world.send(none, letter, world.town.everyone().first_items(8))
+  while world.day < 40 { world.next_day() }
+
+  expect world.archive.copies.size > 1
+  posted = world.readings.map(reading => reading.copy_id) + world.circulating() + world.mailbox
+  for id, written in world.archive.copies {
+    if written.copyist is not :player { expect posted.count(other => other == id) == count }
+  }
+}
+
 test "letters bring no luck" {
   busy = played(1)
   var quiet = World.new(1)
