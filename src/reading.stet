@@ -48,7 +48,7 @@ pub fn Verdict.outcome(self) -> Text {
 // The appeal that it takes to make anyone pick up a pen.
 const inertia = 4
 
-// What a reader sends if the letter gives no number.
+// What a reader sends if the letter gives no count.
 const customary_copies = 3
 
 const asking_words = word_list("send copy copies pass post mail forward share")
@@ -248,7 +248,15 @@ fn count_in(words: [Text]) -> Int? {
     }
   }
 
-  number_before(words, "copy copies friend friends people others times")
+  for at, word in words {
+    number = number_of(word) else continue
+    for next in words[at + 1..].first_items(5) {
+      if counted_words.has(next) { return number }
+      if number_of(next) is not none or asking_words.has(next) or time_words.has(next) { break }
+    }
+  }
+
+  none
 }
 
 // The rule for a count, as README.md gives it.
@@ -264,7 +272,7 @@ spec fn is_count(words: [Text], at: Int) -> Bool {
     }
 }
 
-// The first number that's followed by one of these nouns.
+// The first number that stands right before one of these nouns.
 fn number_before(words: [Text], nouns: Str) -> Int? {
   for at in 1..words.size {
     if is_among(words[at], nouns) and number_of(words[at - 1]) is some(number) { return number }
@@ -283,14 +291,14 @@ fn number_of(word: Str) -> Int? {
     "fifty" => 50
     "hundred" => 100
     "thousand" => 1000
-    else => small_numbers.words().list().find(word)
+    else => small_numbers.find(word)
   }
 }
 
-const small_numbers = """
+const small_numbers = word_list("""
   zero one two three four five six seven eight nine ten eleven twelve thirteen fourteen fifteen
   sixteen seventeen eighteen nineteen twenty
-  """
+  """)
 
 // The words in lower case, without their punctuation.
 fn plain_words(text: Str) -> List<Text> {
