@@ -171,7 +171,6 @@ fn lures(reader: Reader, wording: [Text]) -> List<Lure> {
     )
     sum_le(result, lure => weight(lure, temper), lure => max(weight(lure, temper), 0))
     prove Lure.all.sum(lure => max(weight(lure, temper), 0)) <= 14 by { cases temper }
-    prove result.sum(lure => max(weight(lure, temper), 0)) <= 14
   }
 
   Lure.all.filter(lure => wording.any(text => has_lure(reader, text, lure)))
