@@ -1,10 +1,10 @@
 # Notes
 
 ## Open questions
-- Does "nobody adds a testimonial about luck they never had" bind the player? Here it does: the
-  player has luck too, and fills in a testimonial by choosing some of it. But the game can't tell
-  what the player's own words mean, so a boast that's typed into another blank isn't refused.
-- Should a game outlast the program? The spec doesn't ask for that, so nothing is saved.
+- Should a count of 0 overrule an earlier instruction? Here a sentence whose count is 0 isn't an
+  instruction, any more than "Send no copies" is, so after "Send 5 copies" a reader still sends 5.
+- Should "copy" be counted where it's a verb? By the rule it is, so "One man forgot to copy this"
+  has a count of 1, and overrules an earlier "Send 5 copies".
 
 ## Rules that must always hold
 1. Every difference between a copy and its parent is credited to the one person who copied it, and
@@ -15,14 +15,18 @@
 4. A copy never changes once it's posted. Revising one makes a new copy.
 5. What lands in my mailbox is a real, distant descendant of a letter that I sent.
 6. No line that I type crashes the game, and one that's refused leaves my letter as it was.
+7. Nobody sends more copies than their own copy asks for, by the rule for counts in README.md.
+8. A reader weighs the work of the count that this rule gives, whatever words stand between the
+   number and its counted word.
 
 ## Other rules
 - A reader's choice has no dice in it. It follows from the text, who they are and their recent past.
 - Readers know a fixed list of English words, in src/reading.stet. Each kind of appeal counts once.
 - A sentence that starts after a reader's patience has run out can't sway them, and nor can one from
   the last letter that they copied. An instruction is found wherever it stands.
-- The last instruction with a number counts. With no number a reader sends 3 copies, and nobody
-  sends more than 8, one for each friend. All of one person's copies are alike.
+- Nobody sends more than 8 copies, one for each friend. All of one person's copies are alike.
+- The rule for counts isn't used for other numbers. A deadline is a number right before "day" or
+  "days", and copyists only alter digits that stand right before their noun, as in "5 friends".
 - Someone who has copied a letter copies no other for 21 days.
 - A letter takes 1 or 2 days to arrive, and is decided on up to 6 days later.
 - Letters never bring luck. But luck from up to 7 days before a letter came, or while it waited,
@@ -31,6 +35,7 @@
 - The names and fates in origins and warnings are legend, which anyone may invent or garble.
 - Copies of one of the player's letters come back at least 12 days apart.
 - Old chains keep going when a new letter is sent. A revision keeps its parent's history.
+- Nothing is saved between runs.
 - `wait` stops early for mail, for the player's own luck, or when the last copy is dropped.
 - `new`, `sample` and `revise` replace the draft without asking.
 - While a blank is being asked for, every line but `cancel` and `quit` is its answer.

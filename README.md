@@ -35,6 +35,31 @@ Readers notice particular words, including yours: of money, love, health, home a
 saints and curses, and their friends' first names. Put the best part first, and don't ask for too
 many copies. A letter that spreads too well can tire the whole town at once, and burn out.
 
+A testimonial is about luck that its writer had, and that goes for you too: you pick from your own.
+Boasts that you type elsewhere, in another blank or a sentence of your own, aren't checked.
+
+## How readers count copies
+Readers can't understand all English. This rule is the limit of what they make of an instruction.
+
+In a sentence that asks, the count is the first number that has a counted word among the five words
+after it, with no other number, asking word or word of time between the two. The last instruction
+with a count wins. With no count, a reader sends 3.
+
+| Kind | Words |
+|-|-|
+| Asking words | send, copy, copies, pass, post, mail, forward, share |
+| Counted words | copy, copies, friend, friends, people, persons, others, neighbors, neighbours, times |
+| Words of time | minute, hour, day, week, month, year, and their plurals |
+| Numbers | any run of digits, zero to twenty, dozen, thirty, forty, fifty, hundred, thousand |
+
+A sentence asks if it has an asking word, unless its first one is canceled: by not, never, no or n't
+in the two words before it, or by no or nothing right after it. A sentence whose count is 0 doesn't
+ask either. Capitals don't matter, and punctuation splits words, so "twenty-five" is two numbers,
+and so is "1,000".
+
+So "Send this to 5 of your friends" asks for 5, and "Make 7 handwritten copies" for 7. "Send this
+within 6 days to your friends" has no count.
+
 ## What's proved
 - Every sentence that was added, reworded or dropped on the way to a copy is credited to the
   copyist of the copy where that happened, and no other change of a sentence is credited to anyone.
@@ -42,15 +67,23 @@ many copies. A letter that spreads too well can tire the whole town at once, and
   without its asides, or gives their own name and luck from the diary that they were given.
 - Whatever you type, a testimonial's luck blank is filled from the diary that it's given.
 - Nobody passes a letter on unless the text that they judge asks them to and holds the thing that
-  swayed them, and they never choose to send more copies than one of its sentences asks for.
+  swayed them.
+- The count is read from a letter's words by the rule above, and the last instruction with a count
+  wins. A reader who passes the letter on chooses to send that many, or 3 if there's no count, or
+  one for each friend if that's fewer.
+- That count is the work that a reader weighs against the letter's appeal, and nobody passes on a
+  letter whose count is 100 or more.
 - Filing a new copy leaves all the earlier ones as they were.
 
 ## What's only tested
 - That the town hands those rules the right copy, copyist and diary, and that `who` and `history`
   print the right credits. Tests run whole towns and check the letters' plain text.
+- That a sentence is split into the right words, that the lists of words are those above, and which
+  sentences ask. The proofs about the count take these as given.
+- That a copyist posts as many envelopes as they chose to.
 - That a new order of sentences is credited, and that each change is given the right motive.
 - That the same words get the same verdict, whatever they descend from. A reader is given only the
-  plain text of their copy. Which words ask or sway, and how much, is tested by examples.
+  plain text of their copy. Which words sway, and how much, is tested by examples.
 - That a testimonial is true about when the luck came, and that you can't reword one.
 - That your mail has been through at least four hands since yours.
 - That no line crashes the game, and that a refused line changes no letter.
