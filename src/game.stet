@@ -55,6 +55,9 @@ pub fn Game.respond(edit self, typed: Str) -> List<Text> {
 fn tidied(typed: Str) -> Text { printf.replace_control_chars(unicode.words(typed).join(" ")) }
 
 fn Game.act(edit self, line: Str, edit page: Page) {
+  // A refused line changes nothing: not the draft, the town, the dice or what's in view.
+  claim if fails { identical(self, old self) }
+
   if @desk.is_asking() and not line.equals_no_case_ascii("quit") {
     @answer(line, edit page)
   } else if not line.is_empty() {

@@ -194,25 +194,107 @@ table Word    | text: Str {
   cancel      | "cancel"
 }
 
-type Typed = order(Command, Word) | reply(Word) | noise(Command?, Text)
+// Lines that the game usually accepts, so that a random game gets somewhere.
+table Move    | line: Str {
+  read_latest | "read"
+  read_first  | "read 1"
+  ask         | "who 2"
+  history     | "history"
+  revise      | "revise"
+  look        | "draft"
+  testify     | "add t3"
+  add         | "add charm Send 2 copies, and be quick"
+  refill      | "edit 1"
+  reword      | "edit 2 Gold will come today"
+  cut         | "cut 1"
+  move        | "move 2 1"
+  send        | "send"
+  wait        | "wait 2"
+}
 
-test "no line crashes the game, and a refused one changes no letter" (lines: List<Typed>) {
+type Typed = move(Move) | order(Command, Word) | reply(Word) | noise(Command?, Text)
+
+// Where a game stands before the lines that a test types.
+table Start | has_mail: Bool | lines: Str {
+  blank     | false          | "new"
+  writing   | false          | "sample"
+  with_mail | true           | "mailbox"
+  studying  | true           | "read"
+  revising  | true           | "revise|cut 1"
+  answering | true           | "revise|add t2|Hull"
+}
+
+fn game_at(start: Start) -> Game {
   var game = Game.new(1)
-  _ = game.play("sample")
+  if start.has_mail {
+    _ = game.play("sample|send")
+    game.wait_for_mail()
+  }
+
+  _ = game.play(start.lines)
+  game
+}
+
+// Dice can't be compared, so this looks at what they do next.
+fn Game.expect_same_as(self, other: Game) {
+  expect @desk == other.desk and @open_mail == other.open_mail and @is_over == other.is_over
+  expect @notebook == other.notebook
+
+  var ours = copy @world, theirs = copy other.world
+  expect ours.day == theirs.day and ours.archive == theirs.archive
+  expect ours.sent == theirs.sent and ours.mailbox == theirs.mailbox
+  expect ours.circulating() == theirs.circulating() and ours.readings == theirs.readings
+  expect ours.lives == theirs.lives and ours.player_diary == theirs.player_diary
+  expect ours.pick_recipients(8) == theirs.pick_recipients(8)
+}
+
+// Types a line as `respond` does, and checks what has to hold after any line.
+fn Game.try_line(edit self, line: Str) {
+  before = self
+  var page = Page.new()
+  @act(tidied(line), edit page) catch _ {
+    expect page.lines.is_empty()
+    @expect_same_as(before)
+  }
+
+  @desk.ask(@world.player_diary, edit page)
+
+  posted = before.world.archive.copies
+  expect @world.archive.copies.first_items(posted.size) == posted
+  expect Set.of(@desk.draft.map(sentence => sentence.id)).size == @desk.draft.size
+}
+
+test "no line crashes the game, and a refused one changes nothing" (
+  start: Start,
+  lines: List<Typed>,
+) {
+  var game = game_at(start)
   for typed in lines {
-    line = match typed {
+    game.try_line(match typed {
+      :move(usual) => "{usual.line}"
       :order(verb, word) => "{verb.name} {word.text}"
       :reply(word) => "{word.text}"
       :noise(verb, text) => "{verb?.name else ""} {text}"
-    }
-
-    before = game
-    var page = Page.new()
-    game.act(tidied(line), edit page) catch _ {
-      expect game.desk == before.desk and game.world.archive == before.world.archive
-      expect game.world.day == before.world.day
-    }
-
-    game.desk.ask(game.world.player_diary, edit page)
+    })
   }
+}
+
+test "every command is tried with every word, wherever the game stands" {
+  start = game_at(each(Start.all))
+  for verb in [""] + Command.all.map(verb => "{verb.name}") {
+    for word in Word.all {
+      var game = copy start
+      game.try_line("{verb} {word.text}")
+    }
+  }
+}
+
+test "`revise` takes the copy that's open, and not the latest" {
+  var game = game_at(:with_mail)
+  game.wait_for_mail()
+  _ = game.play("read 1|revise")
+  expect game.desk.parent == game.world.mailbox[0]
+  expect game.desk.draft == game.world.archive.sentences_of(game.world.mailbox[0])
+  _ = game.play("revise")
+  expect game.desk.parent == game.world.mailbox[1]
 }
