@@ -4,8 +4,8 @@ import ./archive { Motive }
 import ./luck { Luck }
 import ./quirks
 import ./reading { Reader }
-import ./sentence { Sentence, SentenceId, word_count }
-import ./town
+import ./sentence { Phrase, Sentence, SentenceId, word_count }
+import ./town { Temper }
 
 pub data Copyist {
   reader: Reader,
@@ -24,8 +24,17 @@ pub fn copy_out(
   generation: Int,
   edit rng: Rng,
 ) -> Transcript {
-  // Each testimonial was handed down with its facts intact, or tells of the copyist's own luck.
-  claim every written in result.sentences { is_honest(written, letter, copyist) }
+  // Each sentence was handed down, or is a testimonial to the copyist's own luck, or a postscript.
+  claim every written in result.sentences {
+    is_handed_down(written, letter) or is_own_addition(written, copyist, generation)
+  }
+
+  // Someone who has had luck lately does testify.
+  claim if any stroke in copyist.diary { stroke.day >= copyist.arrived - 7 } {
+    any written in result.sentences {
+      written.kind is :testimonial and is_own_addition(written, copyist, generation)
+    }
+  }
 
   var sentences = List<Sentence>(), motives = Map<SentenceId, Motive>()
   trims = plan_trims(copyist.reader, letter, edit rng)
@@ -72,17 +81,31 @@ fn postscript(reader: Reader, letter: [Sentence], generation: Int, edit rng: Rng
   if letter.any(sentence => sentence.phrases == charm.phrases) { none } else { charm }
 }
 
-spec fn is_honest(written: Sentence, letter: [Sentence], copyist: Copyist) -> Bool {
-  written.kind is not :testimonial
-    or any received in letter {
-      received.id == written.id
-        and received.kind is :testimonial
-        and (written.phrases == received.phrases or written.phrases == received.gist())
+// A sentence keeps its kind, and a testimonial keeps its words too, with or without its asides.
+pub spec fn is_handed_down(written: Sentence, letter: [Sentence]) -> Bool {
+  any received in letter {
+    received.id == written.id
+      and received.kind == written.kind
+      and (received.kind is not :testimonial
+        or written.phrases == received.phrases
+        or written.phrases == received.phrases.filter(phrase => phrase is not :aside(_)))
+  }
+}
+
+spec fn is_own_addition(written: Sentence, copyist: Copyist, generation: Int) -> Bool {
+  person = copyist.reader.person
+  written.id.generation == generation and match written.kind {
+    :testimonial => any stroke in copyist.diary {
+      luck.tells_of(written.phrases, person, stroke, copyist.arrived)
     }
-    or any stroke in copyist.diary {
-      written.phrases.has(:detail(:luck, stroke.event))
-        and written.phrases.has(:detail(:name, copyist.reader.person.name()))
-    }
+    :charm => is_postscript(written.phrases, person.temper)
+    else => false
+  }
+}
+
+spec fn is_postscript(phrases: [Phrase], temper: Temper) -> Bool {
+  phrases is [:fixed(text)]
+    and any belief in quirks.postscripts(temper) { text == "P.S. " + belief }
 }
 
 // It goes with the other good news.

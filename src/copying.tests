@@ -1,7 +1,6 @@
 import ./changes
 import ./samples { ada, line }
 import ./sentence { wording }
-import ./town { Temper }
 
 fn copied(
   letter: [Sentence],
@@ -41,6 +40,35 @@ test "only a copyist with recent luck testifies" (seed: Int, temper: Temper) {
     told = wording(transcript.sentences.filter(sentence => sentence.kind is :testimonial))
     expect told.size == expected
     expect told.all(text => text.starts_with("Ada Quill, baker, writes: I found an egg"))
+  }
+}
+
+test "someone else's testimonial is copied, shortened or skipped, and never retold" (
+  seed: Int,
+  temper: Temper,
+) {
+  // Each of these phrases would tempt some copyist, in another kind of sentence.
+  sworn = Sentence {
+    ..line(1, ""),
+    kind: :testimonial,
+    phrases: [
+      :detail(:name, "Mr Bix"),
+      :fixed(" of "),
+      :detail(:place, "Peru"),
+      :fixed(" writes: I "),
+      :detail(:luck, "found gold in the barn "),
+      :amount(:times, 9),
+      :aside(", as if by luck"),
+    ],
+  }
+
+  for patience in [100, 12, 0] {
+    for written in copied([sworn], seed, patience, temper).sentences {
+      if written.text().starts_with("P.S. ") { continue }
+      expect written.kind is :testimonial
+      expect written == sworn
+        or written.text() == "Mr Bix of Peru writes: I found gold in the barn 9 times."
+    }
   }
 }
 

@@ -13,12 +13,42 @@ pub fn draw(edit rng: Rng, day: Int) -> Luck { Luck { day, event: pick(edit rng,
 
 // The luck in someone's diary that they'd put down to a letter that arrived on this day.
 pub fn coincidence(diary: [Luck], arrived: Int) -> Luck? {
-  claim if result is some(luck) { diary.has(luck) }
+  claim if result is some(luck) { diary.has(luck) and luck.day >= arrived - 7 }
+  claim (result is not none) == any luck in diary { luck.day >= arrived - 7 }
 
   diary.last_where(luck => luck.day >= arrived - coincidence_days)
 }
 
+// The phrases say who had this luck, what it was and when it came, and nothing else.
+pub spec fn tells_of(phrases: [Phrase], person: Person, luck: Luck, arrived: Int) -> Bool {
+  phrases
+      is [:detail(:name, name), :aside(trade), :fixed(verb), :detail(:luck, event), :aside(timing)]
+    and name == person.first_name + " " + person.surname
+    and trade == ", " + person.trade + ","
+    and verb == " writes: I "
+    and event == luck.event
+    and timing == ", " + true_timing(luck.day, arrived)
+}
+
+spec fn true_timing(day: Int, arrived: Int) -> [u8] {
+  if day > arrived {
+    return "just " + in_days(day - arrived) + " after this letter came"
+  }
+
+  if day < arrived {
+    return in_days(arrived - day) + " before this letter came, as if it knew"
+  }
+
+  "the very day this letter came"
+}
+
+spec fn in_days(days: Int) -> [u8] {
+  decimal_with_commas(days) + if days == 1 { " day" } else { " days" }
+}
+
 pub fn testimony(person: Person, luck: Luck, arrived: Int) -> List<Phrase> {
+  claim tells_of(result, person, luck, arrived)
+
   gap = luck.day - arrived
   timing = match gap.sign() {
     0 => "the very day this letter came"
