@@ -1,6 +1,8 @@
 // The differences between a copy and its parent. They're worked out from the two letters, and not
 // reported by the copyist, so no edit can go unrecorded.
-import ./sentence { Sentence, SentenceId }
+import ./sentence { Sentence, SentenceId, has_distinct_ids, has_id }
+
+part proofs/changes
 
 pub type Change =
   | added(Sentence)
@@ -27,11 +29,24 @@ pub fn between(parent: [Sentence], child: [Sentence]) -> List<Change> {
   // Nothing else is.
   claim every change in result { is_real(change, parent, child) }
 
+  // A new order is listed when two sentences have changed places, and only then.
+  claim if has_distinct_ids(parent) and has_distinct_ids(child) {
+    result.has(:reordered) == has_swapped_pair(ids_of(parent), ids_of(child))
+  }
+
+  // No difference of any kind goes unlisted.
+  claim if has_distinct_ids(parent) and has_distinct_ids(child) {
+    result.is_empty() == (parent == child)
+  }
+
   var changes = child.filter_map(sentence => change_to(sentence, parent))
   for sentence in parent {
     if not child.any(other => other.id == sentence.id) { changes.push(:dropped(sentence)) }
   }
 
+  proof shared_ids_show_swaps(ids_of(parent), ids_of(child))
+  proof same_ids_same_letter(parent, child)
+  prove not changes.has(:reordered)
   if shared_ids(parent, child) != shared_ids(child, parent) { changes.push(:reordered) }
   changes
 }
@@ -44,11 +59,32 @@ fn change_to(sentence: Sentence, parent: [Sentence]) -> Change? {
 
 // The sentences that both letters have, in the first one's order.
 fn shared_ids(letter: [Sentence], other: [Sentence]) -> List<SentenceId> {
+  claim result == shared(ids_of(letter), ids_of(other)) by {
+    filter_same(
+      ids_of(letter),
+      id => other.any(sentence => sentence.id == id),
+      id => ids_of(other).has(id),
+    )
+  }
+
   letter.map(sentence => sentence.id).filter(id => other.any(sentence => sentence.id == id))
 }
 
-spec fn has_id(letter: [Sentence], id: SentenceId) -> Bool {
-  any sentence in letter { sentence.id == id }
+spec fn ids_of(letter: [Sentence]) -> List<SentenceId> { letter.map(sentence => sentence.id) }
+
+// Some id comes before another in one list, and after it in the other.
+spec fn has_swapped_pair(ids: [SentenceId], others: [SentenceId]) -> Bool {
+  any first in ids {
+    any second in ids {
+      comes_before(ids, first, second) and comes_before(others, second, first)
+    }
+  }
+}
+
+spec fn comes_before(ids: [SentenceId], first: SentenceId, second: SentenceId) -> Bool {
+  any later in 0..ids.size {
+    ids[later] == second and any earlier in 0..later { ids[earlier] == first }
+  }
 }
 
 spec fn writes(change: Change, sentence: Sentence) -> Bool {

@@ -29,6 +29,14 @@ pub data SentenceId { generation: Int, serial: Int }
 
 pub data Sentence { id: SentenceId, kind: Kind, phrases: List<Phrase> }
 
+pub spec fn has_id(letter: [Sentence], id: SentenceId) -> Bool {
+  any sentence in letter { sentence.id == id }
+}
+
+pub spec fn has_distinct_ids(letter: [Sentence]) -> Bool {
+  letter.all_distinct(sentence => sentence.id)
+}
+
 pub fn Phrase.text(self) -> Text {
   match self {
     :fixed(text) | :aside(text) | :detail(_, text) => text
