@@ -1,7 +1,9 @@
 // Every copy that was ever posted, with its parent and its copyist. This answers "who changed it?".
 import ./changes { Change }
-import ./sentence { Sentence, SentenceId }
+import ./sentence { Sentence, SentenceId, has_id, has_sound_ids, is_older_than }
 import ./town { PersonId }
+
+part proofs/archive
 
 pub type Hand = player | townsperson(PersonId)
 
@@ -42,16 +44,48 @@ pub type Archive { pub readonly copies: List<Letter> }
     if letter.parent is some(parent) { parent < id }
   }
 
+  // No two sentences of a copy share an id, and a new one's id has the copy's own generation.
+  claim every id, letter in @copies {
+    has_sound_ids(letter.sentences, sentences_in(@copies, letter.parent), generation(@copies, id))
+      and is_older_than(letter.sentences, generation(@copies, id) + 1)
+  }
+
+// How many copies come before this one in its line of descent.
+pub spec fn generation(copies: [Letter], id: Int) -> Int {
+  decreases id
+  claim result >= 0
+
+  if 0 <= id < copies.size and copies[id].parent is some(parent) and parent < id {
+    generation(copies, parent) + 1
+  } else {
+    0
+  }
+}
+
+pub spec fn generation_after(copies: [Letter], parent: CopyId?) -> Int {
+  if parent is some(id) { generation(copies, id) + 1 } else { 0 }
+}
+
+pub spec fn sentences_in(copies: [Letter], id: CopyId?) -> [Sentence] {
+  if id is some(known) and known < copies.size { copies[known].sentences } else { [] }
+}
+
 pub fn Archive.new() -> Archive { Archive { copies: [] } }
 
 // This is the only way to change an archive.
 pub fn Archive.file(edit self, take letter: Letter) -> CopyId {
   require if letter.parent is some(parent) { parent < @copies.size }
+  proved require has_sound_ids(
+    letter.sentences,
+    sentences_in(@copies, letter.parent),
+    generation_after(@copies, letter.parent),
+  )
 
   // The copies that were posted before stay as they were.
   claim identical(@copies, old @copies + [old letter])
   claim result == old @copies.size
 
+  proof generations_last(@copies, @copies + [letter])
   @copies.push(letter)
   @copies.size - 1
 }
@@ -64,10 +98,14 @@ pub fn Archive.ancestry(self, id: CopyId) -> List<CopyId> {
   claim every ancestor in result { ancestor < @copies.size }
   claim every at in 1..result.size { @copies[result[at - 1]].parent == result[at] }
   claim @copies[result[result.size - 1]].parent is none
+  claim every at, ancestor in result { generation(@copies, ancestor) == result.size - 1 - at }
 
   var line: List<CopyId> = [id], oldest = id
   while @copies[oldest].parent is some(parent) {
     invariant line.last() == oldest
+    invariant every at, ancestor in line {
+      generation(@copies, ancestor) == generation(@copies, id) - at
+    }
 
     line.push(parent)
     oldest = parent
@@ -76,8 +114,20 @@ pub fn Archive.ancestry(self, id: CopyId) -> List<CopyId> {
   line
 }
 
+// A new sentence can't be taken for one that was lost on the way, and given that one's history.
+pub proof fn ids_are_never_reused(archive: Archive, id: CopyId, sentence: Sentence) {
+  require id < archive.copies.size, archive.copies[id].sentences.has(sentence)
+  require not has_id(sentences_in(archive.copies, archive.copies[id].parent), sentence.id)
+
+  claim every ancestor in archive.ancestry(id) {
+    ancestor == id or not has_id(archive.copies[ancestor].sentences, sentence.id)
+  }
+}
+
 // The generation that a copy of this one would belong to. An original's is 0.
 pub fn Archive.next_generation(self, parent: CopyId?) -> Int {
+  claim result == generation_after(@copies, parent)
+
   if parent is some(id) { @ancestry(id).size } else { 0 }
 }
 
@@ -111,6 +161,11 @@ pub fn Archive.sentences_of(self, id: CopyId?) -> List<Sentence> {
 
 // How a copy differs from its parent. All of an original is new.
 pub fn Archive.changes_in(self, id: CopyId) -> List<Change> {
+  require id < @copies.size
+
+  claim result == changes.between(sentences_in(@copies, @copies[id].parent), @copies[id].sentences)
+  claim result.is_empty() == (@copies[id].sentences == sentences_in(@copies, @copies[id].parent))
+
   changes.between(@sentences_of(@copies[id].parent), @copies[id].sentences)
 }
 

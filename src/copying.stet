@@ -4,7 +4,9 @@ import ./archive { Motive }
 import ./luck { Luck }
 import ./quirks
 import ./reading { Reader }
-import ./sentence { Phrase, Sentence, SentenceId, word_count }
+import ./sentence {
+  Phrase, Sentence, SentenceId, has_distinct_ids, has_id, has_sound_ids, is_older_than, word_count,
+}
 import ./town { Temper }
 
 pub data Copyist {
@@ -36,9 +38,16 @@ pub fn copy_out(
     }
   }
 
+  claim if has_distinct_ids(letter) and is_older_than(letter, generation) {
+    has_sound_ids(result.sentences, letter, generation)
+  }
+
   var sentences = List<Sentence>(), motives = Map<SentenceId, Motive>()
   trims = plan_trims(copyist.reader, letter, edit rng)
   for at, sentence in letter {
+    invariant every written in sentences { has_id(letter[..at], written.id) }
+    invariant if has_distinct_ids(letter) { has_distinct_ids(sentences) }
+
     match trims[at] {
       :skip => motives[sentence.id] = :skipped
       :shorten => {

@@ -1,11 +1,13 @@
 // The player's writing desk: the draft, and the sentence whose blanks are being filled in.
-import ./archive { Archive, CopyId }
+import ./archive { Archive, CopyId, Letter, generation_after, sentences_in }
 import ./changes { Change }
 import ./forms
 import ./luck { Luck }
 import ./page { Page }
 import ./refusal { Refusal }
-import ./sentence { Kind, Phrase, Sentence, SentenceId, Topic }
+import ./sentence {
+  Kind, Phrase, Sentence, SentenceId, Topic, has_distinct_ids, has_id, is_older_than,
+}
 
 // It joins the draft only when its last blank is filled.
 data Unfinished { sentence: Sentence, blank: Size, replaces: Size? }
@@ -17,9 +19,38 @@ pub type Desk {
   next_id: SentenceId,
   unfinished: Unfinished? = none,
 }
+  claim has_distinct_ids(@draft) and is_older_than(@inherited, @next_id.generation)
+  claim every sentence in @draft { is_issued(sentence.id, @inherited, @next_id) }
+  claim if @unfinished is some(unfinished) {
+    is_issued(unfinished.sentence.id, @inherited, @next_id)
+      and has_place(unfinished.sentence, unfinished.replaces, @draft)
+  }
+
+// The desk was set from one of these copies, or from a blank page.
+pub spec fn Desk.is_set_from(self, copies: [Letter]) -> Bool {
+  (if @parent is some(parent) { parent < copies.size })
+    and @inherited == sentences_in(copies, @parent)
+    and @next_id.generation == generation_after(copies, @parent)
+}
+
+// The id came from the parent, or has been given out at this desk.
+spec fn is_issued(id: SentenceId, inherited: [Sentence], next_id: SentenceId) -> Bool {
+  has_id(inherited, id) or (id.generation == next_id.generation and id.serial < next_id.serial)
+}
+
+// A sentence either takes the place of one with its id, or has an id that the draft doesn't.
+spec fn has_place(sentence: Sentence, replaces: Size?, draft: [Sentence]) -> Bool {
+  if replaces is some(at) {
+    at < draft.size and draft[at].id == sentence.id
+  } else {
+    not has_id(draft, sentence.id)
+  }
+}
 
 // Starts from a copy of the parent, or else a blank page.
 pub fn Desk.new(archive: Archive, parent: CopyId?) -> Desk {
+  claim result.is_set_from(archive.copies)
+
   next_id = SentenceId { generation: archive.next_generation(parent), serial: 0 }
   inherited = archive.sentences_of(parent)
   Desk { parent, draft: inherited, inherited, next_id }
@@ -31,6 +62,8 @@ pub fn Desk.add_form(edit self, form: forms.Form) {
 }
 
 pub fn Desk.add_own(edit self, kind: Kind, text: Str) {
+  proved require not @is_asking()
+
   if kind is :testimonial {
     fail Refusal { message: "You can only testify to luck that you've had. Try `add t1`." }
   }
@@ -57,9 +90,15 @@ pub fn Desk.reword(edit self, at: Size, text: Str) {
   }
 }
 
-pub fn Desk.cut(edit self, at: Size) { _ = @draft.remove(at) }
+pub fn Desk.cut(edit self, at: Size) {
+  proved require not @is_asking()
+
+  _ = @draft.remove(at)
+}
 
 pub fn Desk.move(edit self, from: Size, to: Size) {
+  proved require not @is_asking()
+
   sentence = @draft.remove(from)
   @draft.insert(to, sentence)
 }
@@ -133,6 +172,8 @@ fn Desk.new_sentence(edit self, kind: Kind, take phrases: List<Phrase>) -> Sente
 }
 
 fn Desk.fill_from(edit self, start: Size, take sentence: Sentence, replaces: Size?) {
+  proved require is_issued(sentence.id, @inherited, @next_id), has_place(sentence, replaces, @draft)
+
   if sentence.phrases[start..].find_where(is_blank) is some(offset) {
     @unfinished = Unfinished { sentence, blank: start + offset, replaces }
   } else {
@@ -141,6 +182,8 @@ fn Desk.fill_from(edit self, start: Size, take sentence: Sentence, replaces: Siz
 }
 
 fn Desk.finish(edit self, take sentence: Sentence, replaces: Size?) {
+  proved require is_issued(sentence.id, @inherited, @next_id), has_place(sentence, replaces, @draft)
+
   @unfinished = none
   at = replaces else {
     @draft.push(sentence)

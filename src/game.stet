@@ -24,6 +24,12 @@ pub type Game {
   open_mail: CopyId? = none,  // What the player is looking at, if it isn't the draft.
   pub readonly is_over: Bool = false,
 }
+  claim @desk.is_set_from(@world.archive.copies)
+
+  // Nothing that the player types changes a copy that has been posted.
+  claim every method {
+    (old @world.archive.copies).is_prefix_of(@world.archive.copies)
+  }
 
 pub fn Game.new(seed: Int) -> Game {
   world = World.new(seed)
@@ -58,8 +64,8 @@ fn Game.act(edit self, line: Str, edit page: Page) {
   // A refused line changes nothing: not the draft, the town, the dice or what's in view.
   claim if fails { identical(self, old self) }
 
-  if @desk.is_asking() and not line.equals_no_case_ascii("quit") {
-    @answer(line, edit page)
+  if @desk.is_asking() {
+    if line.equals_no_case_ascii("quit") { @quit(edit page) } else { @answer(line, edit page) }
   } else if not line.is_empty() {
     (verb, rest) = command.parse(line)
     @run(verb, rest, edit page)
@@ -67,6 +73,8 @@ fn Game.act(edit self, line: Str, edit page: Page) {
 }
 
 fn Game.run(edit self, verb: Command, rest: Str, edit page: Page) {
+  proved require not @desk.is_asking()
+
   // The numbers on the screen are the mail's, so they'd pick the wrong sentence of the draft.
   if verb.acts_on_draft() and @open_mail is not none {
     fail Refusal { message: "Type `revise` to work on this copy, or `draft` to go back to yours." }

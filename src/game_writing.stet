@@ -49,6 +49,8 @@ fn list_forms(typed: Str, edit page: Page) {
 fn kind_named(typed: Str) -> Kind? { Kind.from_name(typed.lower_ascii().trim_suffix("s")) }
 
 fn Game.add(edit self, typed: Str, edit page: Page) {
+  proved require not @desk.is_asking()
+
   (word, text) = first_word(typed)
   if text.is_empty() and forms.find(word) is some(form) {
     @desk.add_form(form)
@@ -88,11 +90,15 @@ fn Game.answer(edit self, typed: Str, edit page: Page) {
 }
 
 fn Game.cut(edit self, typed: Str, edit page: Page) {
+  proved require not @desk.is_asking()
+
   @desk.cut(@draft_position(typed))
   @show_draft(edit page)
 }
 
 fn Game.move(edit self, typed: Str, edit page: Page) {
+  proved require not @desk.is_asking()
+
   (from, to) = first_word(typed)
   if to.is_empty() {
     fail Refusal { message: "Give two numbers, as in `move 3 1`." }

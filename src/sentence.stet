@@ -37,6 +37,17 @@ pub spec fn has_distinct_ids(letter: [Sentence]) -> Bool {
   letter.all_distinct(sentence => sentence.id)
 }
 
+pub spec fn is_older_than(letter: [Sentence], generation: Int) -> Bool {
+  every sentence in letter { sentence.id.generation < generation }
+}
+
+// Each sentence has an id to itself, which is either from the parent or new in this generation.
+pub spec fn has_sound_ids(letter: [Sentence], parent: [Sentence], generation: Int) -> Bool {
+  has_distinct_ids(letter) and every sentence in letter {
+    has_id(parent, sentence.id) or sentence.id.generation == generation
+  }
+}
+
 pub fn Phrase.text(self) -> Text {
   match self {
     :fixed(text) | :aside(text) | :detail(_, text) => text

@@ -1,10 +1,10 @@
 // The town in motion: luck falls, the post goes round, and now and then a copy finds the player.
 import random { Rng }
-import ./archive { Archive, CopyId, Letter }
+import ./archive { Archive, CopyId, Letter, generation_after, sentences_in }
 import ./copying { Copyist }
 import ./luck { Luck }
 import ./reading { Reader, Verdict }
-import ./sentence { Sentence, wording }
+import ./sentence { Sentence, has_sound_ids, wording }
 import ./town { PersonId, Town }
 
 const daily_luck = 0.025
@@ -37,6 +37,8 @@ pub type World {
   fortune: Rng,
   rng: Rng,
 }
+  // A copy never changes once it's posted.
+  claim every method { (old @archive.copies).is_prefix_of(@archive.copies) }
 
 pub fn World.new(seed: Int) -> World {
   var rng = random.stream(seed, 0)
@@ -52,6 +54,12 @@ pub fn World.new(seed: Int) -> World {
 
 // Posts a letter of the player's. `parent` is the copy that it was revised from.
 pub fn World.send(edit self, parent: CopyId?, sentences: [Sentence], recipients: [PersonId]) {
+  proved require has_sound_ids(
+    sentences,
+    sentences_in(@archive.copies, parent),
+    generation_after(@archive.copies, parent),
+  )
+
   copy_id = @archive.file(Letter { parent, copyist: :player, day: @day, sentences })
   @sent.push(copy_id)
   for to in recipients { @post(copy_id, to) }

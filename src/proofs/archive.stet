@@ -1,0 +1,8 @@
+// Filing more copies doesn't change where the earlier ones stand in their lines of descent.
+part of archive
+
+pub proof fn generations_last(copies: [Letter], more: [Letter]) {
+  require copies.is_prefix_of(more)
+
+  claim every id in 0..copies.size { generation(more, id) == generation(copies, id) }
+}
