@@ -84,6 +84,8 @@ pub fn judge(reader: Reader, wording: [Text]) -> Verdict {
     any text in wording { has_lure(reader, text, lure) }
   }
 
+  claim (result == :drops(:weary)) == reader.is_weary
+
   if reader.is_weary { return :drops(:weary) }
 
   // Even someone who skims finds out what's wanted of them.

@@ -7,6 +7,8 @@ import ./reading { Reader, Verdict }
 import ./sentence { Sentence, has_sound_ids, wording }
 import ./town { PersonId, Town }
 
+part world_rules
+
 const daily_luck = 0.025
 const weary_days = 21
 
@@ -39,6 +41,10 @@ pub type World {
 }
   // A copy never changes once it's posted.
   claim every method { (old @archive.copies).is_prefix_of(@archive.copies) }
+
+  claim every letter in @archive.copies { letter.day <= @day }
+  claim knows_last_copies(@lives.items, @archive.copies)
+  claim copyists_rest(@archive.copies)
 
 pub fn World.new(seed: Int) -> World {
   var rng = random.stream(seed, 0)
@@ -89,12 +95,15 @@ pub fn World.next_day(edit self) {
 
   due = @in_the_post.filter(envelope => envelope.decided_on <= @day)
   @in_the_post.retain(envelope => envelope.decided_on > @day)
-  for envelope in due {
-    reader = @reader(envelope)
-    verdict = reading.judge(reader, wording(@archive.copies[envelope.copy_id].sentences))
-    @readings.push(Reading { day: @day, reader: envelope.to, copy_id: envelope.copy_id, verdict })
-    if verdict is :passes(copies, _) { @pass_on(envelope, reader, copies) }
-  }
+  for envelope in due { @decide(envelope) }
+}
+
+// Someone reads the copy that was sent to them, and passes it on or drops it.
+fn World.decide(edit self, envelope: Envelope) {
+  reader = @reader(envelope)
+  verdict = reading.judge(reader, wording(@archive.copies[envelope.copy_id].sentences))
+  @readings.push(Reading { day: @day, reader: envelope.to, copy_id: envelope.copy_id, verdict })
+  if verdict is :passes(copies, _) { @pass_on(envelope, reader, copies) }
 }
 
 fn World.reader(self, envelope: Envelope) -> Reader {
@@ -110,12 +119,17 @@ fn World.reader(self, envelope: Envelope) -> Reader {
 }
 
 pub fn World.is_weary(self, id: PersonId) -> Bool {
+  // The rest lasts no longer than it should, either.
+  claim result == has_copied_lately(id, @archive.copies, @day)
+
   @lives[id].last_copy is some(copy_id) and @day - @archive.copies[copy_id].day < weary_days
 }
 
 pub fn World.weary_count(self) -> Int { @town.everyone().count(id => @is_weary(id)) }
 
 fn World.pass_on(edit self, envelope: Envelope, reader: Reader, copies: Int) {
+  proved require not has_copied_lately(envelope.to, @archive.copies, @day)
+
   parent = envelope.copy_id
   transcript = copying.copy_out(
     Copyist { reader, diary: @lives[envelope.to].diary, arrived: envelope.arrives },

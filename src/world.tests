@@ -113,6 +113,46 @@ test "each copyist posts the count that the letter gives, and no more" {
   }
 }
 
+// Has someone decide on a copy on this day, with nothing else in the post until then.
+fn World.verdict_on(edit self, day: Int, to: PersonId, copy_id: CopyId) -> Verdict {
+  @in_the_post = [Envelope { copy_id, to, arrives: day, decided_on: day }]
+  while @day < day { @next_day() }
+  @readings[@readings.size - 1].verdict
+}
+
+// Nearly anyone would copy this. Each edition has words that they haven't tried before.
+fn tempting(edition: Int) -> List<Sentence> {
+  [
+    line(0, "gold, love, health, home and harvest in our town today, I swear, part {edition}"),
+    line(1, "send 2 copies"),
+  ]
+}
+
+test "a copyist rests for 21 days, and no longer" {
+  var world = World.new(1)
+  world.send(none, tempting(1), [])
+  world.send(none, tempting(2), [])
+  ada = world.town.find("Ada") else panic("she's in every town")
+  expect world.verdict_on(2, ada, 0) is :passes(_, _)
+  expect world.verdict_on(3, ada, 1) == :drops(:weary)
+  expect world.verdict_on(22, ada, 1) == :drops(:weary)
+  expect world.verdict_on(23, ada, 1) is :passes(_, _)
+  expect world.verdict_on(43, ada, 0) == :drops(:weary)
+}
+
+test "of two letters that are decided on in one day, only one is copied" {
+  var world = World.new(1)
+  ada = world.town.find("Ada") else panic("she's in every town")
+  for copy_id in 0..2 {
+    world.send(none, tempting(copy_id), [])
+    world.in_the_post.push(Envelope { copy_id, to: ada, arrives: 2, decided_on: 2 })
+  }
+
+  world.next_day()
+  expect world.readings.map(reading => reading.verdict)
+    == [Verdict.passes(2, :hope), :drops(:weary)]
+}
+
 test "letters bring no luck" {
   busy = played(1)
   var quiet = World.new(1)
