@@ -62,6 +62,26 @@ pub spec fn generation(copies: [Letter], id: Int) -> Int {
   }
 }
 
+// The last letter of the player's in this one's line of descent, or else its original.
+pub spec fn source_of(copies: [Letter], id: Int) -> Int {
+  decreases id
+  claim if id >= 0 { 0 <= result <= id }
+
+  if 0 <= id < copies.size
+      and copies[id].copyist is not :player
+      and copies[id].parent is some(parent)
+      and parent < id {
+    source_of(copies, parent)
+  } else {
+    id
+  }
+}
+
+// How many townspeople have copied it since then.
+pub spec fn hands_since_source(copies: [Letter], id: Int) -> Int {
+  generation(copies, id) - generation(copies, source_of(copies, id))
+}
+
 pub spec fn generation_after(copies: [Letter], parent: CopyId?) -> Int {
   if parent is some(id) { generation(copies, id) + 1 } else { 0 }
 }
@@ -85,7 +105,7 @@ pub fn Archive.file(edit self, take letter: Letter) -> CopyId {
   claim identical(@copies, old @copies + [old letter])
   claim result == old @copies.size
 
-  proof generations_last(@copies, @copies + [letter])
+  proof descent_is_kept(@copies, @copies + [letter])
   @copies.push(letter)
   @copies.size - 1
 }
@@ -133,9 +153,13 @@ pub fn Archive.next_generation(self, parent: CopyId?) -> Int {
 
 // The last letter of the player's that this one descends from, and how many have copied it since.
 pub fn Archive.source(self, id: CopyId) -> (CopyId, Int) {
+  claim result.0 == source_of(@copies, id) and result.1 == hands_since_source(@copies, id)
+  claim result.0 < @copies.size and @copies[result.0].copyist is :player
+
   line = @ancestry(id)
   hands = line.find_where(ancestor => @copies[ancestor].copyist is :player)
     else panic("only the player writes originals")
+  prove every at in 0..=hands { source_of(@copies, line[at]) == source_of(@copies, id) }
   (line[hands], hands)
 }
 

@@ -1,6 +1,8 @@
 // The town in motion: luck falls, the post goes round, and now and then a copy finds the player.
 import random { Rng }
-import ./archive { Archive, CopyId, Letter, generation_after, sentences_in }
+import ./archive {
+  Archive, CopyId, Letter, generation_after, hands_since_source, sentences_in, source_of,
+}
 import ./copying { Copyist }
 import ./luck { Luck }
 import ./reading { Reader, Verdict }
@@ -45,6 +47,11 @@ pub type World {
   claim every letter in @archive.copies { letter.day <= @day }
   claim knows_last_copies(@lives.items, @archive.copies)
   claim copyists_rest(@archive.copies)
+  claim every id, letter in @archive.copies {
+    if letter.copyist is :player { @sent.has(id) }
+  }
+  claim every id in @mailbox { is_distant_descendant(id, @sent, @archive.copies) }
+  claim returns_are_spaced(@mailbox, @archive.copies)
 
 pub fn World.new(seed: Int) -> World {
   var rng = random.stream(seed, 0)
@@ -67,6 +74,7 @@ pub fn World.send(edit self, parent: CopyId?, sentences: [Sentence], recipients:
   )
 
   copy_id = @archive.file(Letter { parent, copyist: :player, day: @day, sentences })
+  proof archive.descent_is_kept(old @archive.copies, @archive.copies)
   @sent.push(copy_id)
   for to in recipients { @post(copy_id, to) }
 }
@@ -145,6 +153,8 @@ fn World.pass_on(edit self, envelope: Envelope, reader: Reader, copies: Int) {
     motives: transcript.motives,
   })
 
+  proof archive.descent_is_kept(old @archive.copies, @archive.copies)
+
   @lives[envelope.to].last_copy = copy_id
 
   var left = copies
@@ -158,6 +168,13 @@ fn World.pass_on(edit self, envelope: Envelope, reader: Reader, copies: Int) {
 
 // Returns are spaced out for each of the player's letters, so an old chain can't crowd out a new.
 fn World.may_return(self, copy_id: CopyId) -> Bool {
+  // Nothing else holds a copy back, such as the returns of another letter.
+  claim result
+    == (hands_since_source(@archive.copies, copy_id) >= 4 and every earlier in @mailbox {
+      source_of(@archive.copies, earlier) != source_of(@archive.copies, copy_id)
+        or @day - @archive.copies[earlier].day >= 12
+    })
+
   (source, hands) = @archive.source(copy_id)
   hands >= distant_hands
     and not @mailbox.any(

@@ -74,6 +74,29 @@ test "the mailbox holds only distant descendants of what was sent" {
   }
 }
 
+test "returns of one letter are 12 days apart or more, and don't hold up another's" {
+  var same_letter = List<Int>(), other_letter = List<Int>()
+  for seed in 1..=3 {
+    var world = World.new(seed)
+    for _ in 0..2 {
+      world.send(none, catching_letter(), world.pick_recipients(4))
+    }
+
+    while world.day < 70 { world.next_day() }
+
+    sources = world.archive.sources()
+    for at, id in world.mailbox {
+      for earlier in world.mailbox[..at] {
+        gap = world.archive.copies[id].day - world.archive.copies[earlier].day
+        if sources[id] == sources[earlier] { same_letter.push(gap) } else { other_letter.push(gap) }
+      }
+    }
+  }
+
+  expect same_letter.min() == 12
+  expect other_letter.any(gap => gap < 12)
+}
+
 // What the whole town makes of a letter that was revised from this ancestor.
 fn verdicts(ancestor: [Sentence], letter: [Sentence]) -> List<Verdict> {
   var world = World.new(1)

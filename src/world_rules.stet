@@ -20,6 +20,25 @@ spec fn has_copied_lately(id: PersonId, copies: [Letter], today: Int) -> Bool {
   }
 }
 
+// At least four townspeople have copied it since the player sent it.
+spec fn is_distant_descendant(id: CopyId, sent: [CopyId], copies: [Letter]) -> Bool {
+  id < copies.size
+    and copies[source_of(copies, id)].copyist is :player
+    and (any letter in sent { letter == source_of(copies, id) })
+    and hands_since_source(copies, id) >= 4
+}
+
+// Two returns of one of the player's letters are at least 12 days apart.
+spec fn returns_are_spaced(mailbox: [CopyId], copies: [Letter]) -> Bool {
+  (every id in mailbox { id < copies.size }) and every later in 0..mailbox.size {
+    every earlier in 0..later {
+      if source_of(copies, mailbox[later]) == source_of(copies, mailbox[earlier]) {
+        copies[mailbox[later]].day - copies[mailbox[earlier]].day >= 12
+      }
+    }
+  }
+}
+
 // Each person's `last_copy` is their own, and none of their others is later.
 spec fn knows_last_copies(lives: [Life], copies: [Letter]) -> Bool {
   (every at, life in lives {
