@@ -112,7 +112,7 @@ spec fn is_own_addition(written: Sentence, copyist: Copyist, generation: Int) ->
   }
 }
 
-spec fn is_postscript(phrases: [Phrase], temper: Temper) -> Bool {
+pub spec fn is_postscript(phrases: [Phrase], temper: Temper) -> Bool {
   phrases is [:fixed(text)]
     and any belief in quirks.postscripts(temper) { text == "P.S. " + belief }
 }

@@ -7,7 +7,7 @@ import ./copying { Copyist }
 import ./luck { Luck }
 import ./reading { Reader, Verdict }
 import ./sentence { Sentence, has_sound_ids, wording }
-import ./town { PersonId, Town }
+import ./town { Person, PersonId, Town }
 
 part world_rules
 
@@ -47,11 +47,22 @@ pub type World {
   claim every letter in @archive.copies { letter.day <= @day }
   claim knows_last_copies(@lives.items, @archive.copies)
   claim copyists_rest(@archive.copies)
+
   claim every id, letter in @archive.copies {
     if letter.copyist is :player { @sent.has(id) }
   }
   claim every id in @mailbox { is_distant_descendant(id, @sent, @archive.copies) }
   claim returns_are_spaced(@mailbox, @archive.copies)
+
+  // Nobody can write luck into a diary to suit a letter, or testify to luck that isn't there.
+  claim every method {
+    identical(@town, old @town) and diaries_only_grow(old @lives.items, @lives.items, old @day)
+  }
+  claim every method except [next_day] { @day == old @day and identical(@fortune, old @fortune) }
+  claim every life in @lives.items {
+    every stroke in life.diary { stroke.day <= @day }
+  }
+  claim copyists_are_honest(@archive.copies, @town.people, @lives.items)
 
 pub fn World.new(seed: Int) -> World {
   var rng = random.stream(seed, 0)
@@ -137,6 +148,7 @@ pub fn World.weary_count(self) -> Int { @town.everyone().count(id => @is_weary(i
 
 fn World.pass_on(edit self, envelope: Envelope, reader: Reader, copies: Int) {
   proved require not has_copied_lately(envelope.to, @archive.copies, @day)
+  proved require Int(envelope.to) < @town.people.size and reader.person == @town.people[envelope.to]
 
   parent = envelope.copy_id
   transcript = copying.copy_out(

@@ -2,6 +2,42 @@
 // of the code's constants can't pass unnoticed.
 part of world
 
+spec fn copyists_are_honest(copies: [Letter], people: [Person], lives: [Life]) -> Bool {
+  every letter in copies {
+    if letter.copyist is :townsperson(id) {
+      Int(id) < people.size
+        and Int(id) < lives.size
+        and is_honest_copy(
+          letter,
+          sentences_in(copies, letter.parent),
+          people[Int(id)],
+          lives[Int(id)].diary,
+        )
+    }
+  }
+}
+
+// Each testimonial was handed down, or tells of luck that the copyist had had by then. Nothing else
+// is new but a postscript.
+spec fn is_honest_copy(letter: Letter, parent: [Sentence], copyist: Person, diary: [Luck]) -> Bool {
+  every written in letter.sentences {
+    copying.is_handed_down(written, parent)
+      or (written.kind is :charm and copying.is_postscript(written.phrases, copyist.temper))
+      or (written.kind is :testimonial and any stroke in diary {
+        stroke.day <= letter.day
+          and any arrived: Int { luck.tells_of(written.phrases, copyist, stroke, arrived) }
+      })
+  }
+}
+
+// Nothing is taken out of a diary, and nothing is put in for a day that had already begun.
+spec fn diaries_only_grow(before: [Life], after: [Life], day: Int) -> Bool {
+  after.size == before.size and every at, life in after {
+    before[at].diary.is_prefix_of(life.diary)
+      and every entry in before[at].diary.size..life.diary.size { life.diary[entry].day > day }
+  }
+}
+
 // Nobody makes two copies less than 21 days apart.
 spec fn copyists_rest(copies: [Letter]) -> Bool {
   every later in 0..copies.size {
