@@ -66,7 +66,11 @@ pub fn Sentence.text(self) -> Text {
 pub fn Sentence.gist(self) -> List<Phrase> { @phrases.filter(phrase => phrase is not :aside(_)) }
 
 // All that a reader sees of a letter.
-pub fn wording(letter: [Sentence]) -> List<Text> { letter.map(sentence => sentence.text()) }
+pub fn wording(letter: [Sentence]) -> List<Text> {
+  claim result.size == letter.size and every at, text in result { text == letter[at].text() }
+
+  letter.map(sentence => sentence.text())
+}
 
 pub fn word_count(text: Str) -> Int { text.words().count() }
 

@@ -44,6 +44,9 @@ pub type World {
   // A copy never changes once it's posted.
   claim every method { (old @archive.copies).is_prefix_of(@archive.copies) }
 
+  claim every seen in @readings { is_verdict_on_own_copy(seen, @town.people, @archive.copies) }
+  claim every letter in @archive.copies { is_made_by_its_reader(letter, @readings) }
+
   claim every letter in @archive.copies { letter.day <= @day }
   claim knows_last_copies(@lives.items, @archive.copies)
   claim copyists_rest(@archive.copies)
@@ -105,6 +108,17 @@ pub fn World.is_quiet(self) -> Bool { @in_the_post.is_empty() }
 pub fn World.circulating(self) -> List<CopyId> { @in_the_post.map(envelope => envelope.copy_id) }
 
 pub fn World.next_day(edit self) {
+  // Each envelope that's due is read once, by the person that it was sent to.
+  claim @day == old @day + 1
+  claim are_readings_of(
+    @readings[(old @readings.size)..],
+    (old @in_the_post).filter(envelope => envelope.decided_on <= @day),
+    @day,
+  )
+
+  // The rest stay in the post.
+  claim (old @in_the_post).filter(envelope => envelope.decided_on > @day).is_prefix_of(@in_the_post)
+
   @day += 1
   for id in @town.everyone() {
     if @fortune.chance(daily_luck) { @lives[id].diary.push(luck.draw(edit @fortune, @day)) }
@@ -119,6 +133,20 @@ pub fn World.next_day(edit self) {
 
 // Someone reads the copy that was sent to them, and passes it on or drops it.
 fn World.decide(edit self, envelope: Envelope) {
+  claim @readings
+    == old @readings + [
+      Reading {
+        day: @day,
+        reader: envelope.to,
+        copy_id: envelope.copy_id,
+        verdict: reading.judge(
+          (old self).reader(envelope),
+          wording(old @archive.copies[envelope.copy_id].sentences),
+        ),
+      },
+    ]
+  claim (old @in_the_post).is_prefix_of(@in_the_post)
+
   reader = @reader(envelope)
   verdict = reading.judge(reader, wording(@archive.copies[envelope.copy_id].sentences))
   @readings.push(Reading { day: @day, reader: envelope.to, copy_id: envelope.copy_id, verdict })
@@ -126,6 +154,14 @@ fn World.decide(edit self, envelope: Envelope) {
 }
 
 fn World.reader(self, envelope: Envelope) -> Reader {
+  // They bring their own character, friends, last copy and luck, and nobody else's.
+  claim result.person == @town.people[envelope.to]
+  claim result.friend_names == result.person.friends.map(id => @town.people[id].first_name)
+  claim result.remembered == wording(@archive.sentences_of(@lives[envelope.to].last_copy))
+  claim result.is_weary == has_copied_lately(envelope.to, @archive.copies, @day)
+  claim result.feels_lucky
+    == any stroke in @lives[envelope.to].diary { stroke.day >= envelope.arrives - 7 }
+
   person = @town.people[envelope.to]
   life = @lives[envelope.to]
   Reader {
@@ -149,6 +185,11 @@ pub fn World.weary_count(self) -> Int { @town.everyone().count(id => @is_weary(i
 fn World.pass_on(edit self, envelope: Envelope, reader: Reader, copies: Int) {
   proved require not has_copied_lately(envelope.to, @archive.copies, @day)
   proved require Int(envelope.to) < @town.people.size and reader.person == @town.people[envelope.to]
+  proved require @readings.last() is some(seen)
+    and seen.day == @day
+    and seen.reader == envelope.to
+    and seen.copy_id == envelope.copy_id
+    and seen.verdict is :passes(_, _)
 
   parent = envelope.copy_id
   transcript = copying.copy_out(

@@ -2,6 +2,30 @@
 // of the code's constants can't pass unnoticed.
 part of world
 
+// The verdict is this person's, on the plain text of the copy that they read.
+spec fn is_verdict_on_own_copy(seen: Reading, people: [Person], copies: [Letter]) -> Bool {
+  Int(seen.reader) < people.size and seen.copy_id < copies.size and any reader: Reader {
+    reader.person == people[Int(seen.reader)]
+      and reading.judge(reader, wording(copies[seen.copy_id].sentences)) == seen.verdict
+  }
+}
+
+// A townsperson who is named on a copy read its parent that day, and chose to pass it on.
+spec fn is_made_by_its_reader(letter: Letter, readings: [Reading]) -> Bool {
+  letter.copyist is :player or any seen in readings {
+    letter.copyist == :townsperson(seen.reader)
+      and letter.parent == seen.copy_id
+      and letter.day == seen.day
+      and seen.verdict is :passes(_, _)
+  }
+}
+
+spec fn are_readings_of(readings: [Reading], envelopes: [Envelope], day: Int) -> Bool {
+  readings.size == envelopes.size and every at, seen in readings {
+    seen.reader == envelopes[at].to and seen.copy_id == envelopes[at].copy_id and seen.day == day
+  }
+}
+
 spec fn copyists_are_honest(copies: [Letter], people: [Person], lives: [Life]) -> Bool {
   every letter in copies {
     if letter.copyist is :townsperson(id) {
