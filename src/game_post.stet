@@ -4,6 +4,14 @@ part of game
 const first_recipients = 8
 
 fn Game.send(edit self, typed: Str, edit page: Page) {
+  // What goes out is the draft, as a new copy of the letter that it was revised from.
+  claim if succeeds {
+    @world.archive.copies.size == old @world.archive.copies.size + 1
+      and @world.archive.copies.last() is some(letter)
+      and letter.sentences == old @desk.draft
+      and letter.parent == old @desk.parent
+  }
+
   if @desk.draft.is_empty() {
     fail Refusal { message: "Your page is blank. Try `sample`." }
   }

@@ -87,6 +87,18 @@ pub fn World.send(edit self, parent: CopyId?, sentences: [Sentence], recipients:
     generation_after(@archive.copies, parent),
   )
 
+  // It's filed as it was written, and goes to each recipient. The chains in the post carry on.
+  claim @archive.copies.size == old @archive.copies.size + 1
+  claim @archive.copies.last() is some(letter)
+    and letter.copyist is :player
+    and letter.parent == parent
+    and letter.sentences == sentences
+  claim (old @in_the_post).is_prefix_of(@in_the_post)
+    and @in_the_post.size == old @in_the_post.size + recipients.size
+  claim every at, sent in @in_the_post[old @in_the_post.size..] {
+    sent.copy_id == old @archive.copies.size and sent.to == recipients[at] and is_timely(sent, @day)
+  }
+
   copy_id = @archive.file(Letter { parent, copyist: :player, day: @day, sentences })
   proof archive.descent_is_kept(old @archive.copies, @archive.copies)
   @sent.push(copy_id)
@@ -145,7 +157,14 @@ fn World.decide(edit self, envelope: Envelope) {
         ),
       },
     ]
-  claim (old @in_the_post).is_prefix_of(@in_the_post)
+
+  // One who passes it on makes one copy, and posts it as many times as they chose to.
+  claim (old @in_the_post).is_prefix_of(@in_the_post) and (old @mailbox).is_prefix_of(@mailbox)
+  claim if @readings[@readings.size - 1].verdict is :passes(copies, _) {
+    has_posted_one_copy(old self, self, @town.people[envelope.to], copies)
+  } else {
+    identical(self, World { ..old self, readings: @readings })
+  }
 
   reader = @reader(envelope)
   verdict = reading.judge(reader, wording(@archive.copies[envelope.copy_id].sentences))
@@ -190,6 +209,13 @@ fn World.pass_on(edit self, envelope: Envelope, reader: Reader, copies: Int) {
     and seen.reader == envelope.to
     and seen.copy_id == envelope.copy_id
     and seen.verdict is :passes(_, _)
+
+  claim if copies <= reader.person.friends.size {
+    has_posted_one_copy(old self, self, reader.person, copies)
+  }
+
+  // A new testimonial counts its days from when this envelope came.
+  claim @archive.copies.last() is some(letter) and dates_luck_from(letter, envelope, self)
 
   parent = envelope.copy_id
   transcript = copying.copy_out(

@@ -26,6 +26,26 @@ spec fn are_readings_of(readings: [Reading], envelopes: [Envelope], day: Int) ->
   }
 }
 
+// One new copy has gone into this many envelopes, for the sender's friends and perhaps the player.
+spec fn has_posted_one_copy(before: World, after: World, sender: Person, envelopes: Int) -> Bool {
+  copy_id = before.archive.copies.size
+  posted = after.in_the_post[before.in_the_post.size..]
+  returned = after.mailbox[before.mailbox.size..]
+  after.archive.copies.size == copy_id + 1
+    and posted.size + returned.size == envelopes
+    and (returned.is_empty() or (returned.size == 1 and returned[0] == copy_id))
+    and every envelope in posted {
+      envelope.copy_id == copy_id
+        and sender.friends.has(envelope.to)
+        and is_timely(envelope, after.day)
+    }
+}
+
+// An envelope arrives 1 or 2 days after it's posted, and is decided on up to 6 days later.
+spec fn is_timely(envelope: Envelope, posted: Int) -> Bool {
+  1 <= envelope.arrives - posted <= 2 and 0 <= envelope.decided_on - envelope.arrives <= 6
+}
+
 spec fn copyists_are_honest(copies: [Letter], people: [Person], lives: [Life]) -> Bool {
   every letter in copies {
     if letter.copyist is :townsperson(id) {
@@ -51,6 +71,16 @@ spec fn is_honest_copy(letter: Letter, parent: [Sentence], copyist: Person, diar
         stroke.day <= letter.day
           and any arrived: Int { luck.tells_of(written.phrases, copyist, stroke, arrived) }
       })
+  }
+}
+
+spec fn dates_luck_from(letter: Letter, envelope: Envelope, world: World) -> Bool {
+  every written in letter.sentences {
+    written.kind is not :testimonial
+      or copying.is_handed_down(written, world.archive.copies[envelope.copy_id].sentences)
+      or any stroke in world.lives[envelope.to].diary {
+        luck.tells_of(written.phrases, world.town.people[envelope.to], stroke, envelope.arrives)
+      }
   }
 }
 
