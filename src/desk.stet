@@ -1,6 +1,7 @@
 // The player's writing desk: the draft, and the sentence whose blanks are being filled in.
 import ./archive { Archive, CopyId, Letter, generation_after, sentences_in }
 import ./changes { Change }
+import ./copying
 import ./forms
 import ./luck { Luck }
 import ./page { Page }
@@ -8,6 +9,8 @@ import ./refusal { Refusal }
 import ./sentence {
   Kind, Phrase, Sentence, SentenceId, Topic, has_distinct_ids, has_id, is_older_than,
 }
+
+part desk_rules
 
 // It joins the draft only when its last blank is filled.
 data Unfinished { sentence: Sentence, blank: Size, replaces: Size? }
@@ -19,33 +22,13 @@ pub type Desk {
   next_id: SentenceId,
   unfinished: Unfinished? = none,
 }
-  claim has_distinct_ids(@draft) and is_older_than(@inherited, @next_id.generation)
+  claim has_distinct_ids(@draft) and has_distinct_ids(@inherited)
+  claim is_older_than(@inherited, @next_id.generation)
   claim every sentence in @draft { is_issued(sentence.id, @inherited, @next_id) }
   claim if @unfinished is some(unfinished) {
     is_issued(unfinished.sentence.id, @inherited, @next_id)
       and has_place(unfinished.sentence, unfinished.replaces, @draft)
   }
-
-// The desk was set from one of these copies, or from a blank page.
-pub spec fn Desk.is_set_from(self, copies: [Letter]) -> Bool {
-  (if @parent is some(parent) { parent < copies.size })
-    and @inherited == sentences_in(copies, @parent)
-    and @next_id.generation == generation_after(copies, @parent)
-}
-
-// The id came from the parent, or has been given out at this desk.
-spec fn is_issued(id: SentenceId, inherited: [Sentence], next_id: SentenceId) -> Bool {
-  has_id(inherited, id) or (id.generation == next_id.generation and id.serial < next_id.serial)
-}
-
-// A sentence either takes the place of one with its id, or has an id that the draft doesn't.
-spec fn has_place(sentence: Sentence, replaces: Size?, draft: [Sentence]) -> Bool {
-  if replaces is some(at) {
-    at < draft.size and draft[at].id == sentence.id
-  } else {
-    not has_id(draft, sentence.id)
-  }
-}
 
 // Starts from a copy of the parent, or else a blank page.
 pub fn Desk.new(archive: Archive, parent: CopyId?) -> Desk {
@@ -57,6 +40,10 @@ pub fn Desk.new(archive: Archive, parent: CopyId?) -> Desk {
 }
 
 pub fn Desk.add_form(edit self, form: forms.Form) {
+  claim every diary: List<Luck> {
+    if forms.catalog.has(form) and (old self).is_true_to(diary) { @is_true_to(diary) }
+  }
+
   sentence = @new_sentence(form.kind, form.phrases)
   @fill_from(0, sentence, none)
 }
@@ -134,6 +121,7 @@ table question(topic: Topic) -> Str {
 // Fills the blank that was asked for. An empty answer takes the suggestion.
 pub fn Desk.answer(edit self, typed: Str, diary: [Luck]) {
   claim if fails { identical(self, old self) }
+  claim if (old self).is_true_to(diary) { @is_true_to(diary) }
 
   unfinished = @unfinished else panic("only a question is answered")
   var sentence = unfinished.sentence

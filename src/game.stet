@@ -24,7 +24,7 @@ pub type Game {
   open_mail: CopyId? = none,  // What the player is looking at, if it isn't the draft.
   pub readonly is_over: Bool = false,
 }
-  claim @desk.is_set_from(@world.archive.copies)
+  claim @desk.is_set_from(@world.archive.copies) and @desk.is_true_to(@world.player_diary)
 
   // Nothing that the player types changes a copy that has been posted.
   claim every method {
@@ -74,6 +74,8 @@ fn Game.act(edit self, line: Str, edit page: Page) {
 
 fn Game.run(edit self, verb: Command, rest: Str, edit page: Page) {
   proved require not @desk.is_asking()
+
+  claim if fails { identical(self, old self) }
 
   // The numbers on the screen are the mail's, so they'd pick the wrong sentence of the draft.
   if verb.acts_on_draft() and @open_mail is not none {

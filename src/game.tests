@@ -56,6 +56,21 @@ test "a letter comes back, is revised, and comes back again" {
   }
 }
 
+test "a testimonial that comes back can be cut, but not reworded or filled in again" {
+  var game = Game.new(1)
+  _ = game.play("sample|send")
+  game.wait_for_mail()
+  _ = game.play("revise")
+
+  draft = game.desk.draft
+  at = draft.find_where(sentence => sentence.kind is :testimonial) else panic("it has one")
+  expect game.play("edit {at + 1} {each("", "I won a million")}")
+    == "That's how it happened. You can cut a testimonial, but not reword it."
+  expect game.desk.draft == draft
+  _ = game.play("cut {at + 1}")
+  expect game.desk.unsent_changes() == [Change.dropped(draft[at])]
+}
+
 test "a letter goes to everyone named, or to nobody" {
   var game = Game.new(1)
   expect game.play("send") == "Your page is blank. Try `sample`."

@@ -19,6 +19,8 @@ fn Game.start_blank(edit self, edit page: Page) {
 }
 
 fn Game.start_sample(edit self, edit page: Page) {
+  claim if fails { identical(self, old self) }
+
   var desk = Desk.new(@world.archive, none)
   for code in ["o1", "o2", "p1", "t1", "w1", "i2"] {
     desk.add_form(forms.find(code) else panic("the sample's forms are in the catalog"))
@@ -51,6 +53,8 @@ fn kind_named(typed: Str) -> Kind? { Kind.from_name(typed.lower_ascii().trim_suf
 fn Game.add(edit self, typed: Str, edit page: Page) {
   proved require not @desk.is_asking()
 
+  claim if fails { identical(self, old self) }
+
   (word, text) = first_word(typed)
   if text.is_empty() and forms.find(word) is some(form) {
     @desk.add_form(form)
@@ -66,6 +70,8 @@ fn Game.add(edit self, typed: Str, edit page: Page) {
 }
 
 fn Game.reword(edit self, typed: Str, edit page: Page) {
+  claim if fails { identical(self, old self) }
+
   (number, text) = first_word(typed)
   @desk.reword(@draft_position(number), text)
   @show_progress(edit page)

@@ -4,6 +4,7 @@ import ./archive {
   Archive, CopyId, Letter, generation_after, hands_since_source, sentences_in, source_of,
 }
 import ./copying { Copyist }
+import ./desk { is_honest_draft }
 import ./luck { Luck }
 import ./reading { Reader, Verdict }
 import ./sentence { Sentence, has_sound_ids, wording }
@@ -67,6 +68,14 @@ pub type World {
   }
   claim copyists_are_honest(@archive.copies, @town.people, @lives.items)
 
+  // That goes for the player too.
+  claim every method { diary_only_grows(old @player_diary, @player_diary, old @day) }
+  claim every letter in @archive.copies {
+    if letter.copyist is :player {
+      is_honest_draft(letter.sentences, sentences_in(@archive.copies, letter.parent), @player_diary)
+    }
+  }
+
 pub fn World.new(seed: Int) -> World {
   var rng = random.stream(seed, 0)
   town = Town.invent(edit rng)
@@ -86,6 +95,7 @@ pub fn World.send(edit self, parent: CopyId?, sentences: [Sentence], recipients:
     sentences_in(@archive.copies, parent),
     generation_after(@archive.copies, parent),
   )
+  proved require is_honest_draft(sentences, sentences_in(@archive.copies, parent), @player_diary)
 
   // It's filed as it was written, and goes to each recipient. The chains in the post carry on.
   claim @archive.copies.size == old @archive.copies.size + 1

@@ -84,12 +84,14 @@ spec fn dates_luck_from(letter: Letter, envelope: Envelope, world: World) -> Boo
   }
 }
 
-// Nothing is taken out of a diary, and nothing is put in for a day that had already begun.
 spec fn diaries_only_grow(before: [Life], after: [Life], day: Int) -> Bool {
-  after.size == before.size and every at, life in after {
-    before[at].diary.is_prefix_of(life.diary)
-      and every entry in before[at].diary.size..life.diary.size { life.diary[entry].day > day }
-  }
+  after.size == before.size
+    and every at, life in after { diary_only_grows(before[at].diary, life.diary, day) }
+}
+
+// Nothing is taken out, and nothing is put in for a day that had already begun.
+spec fn diary_only_grows(before: [Luck], after: [Luck], day: Int) -> Bool {
+  before.is_prefix_of(after) and every entry in before.size..after.size { after[entry].day > day }
 }
 
 // Nobody makes two copies less than 21 days apart.
