@@ -1,8 +1,12 @@
 // These run whole towns, and check the rules against the letters' plain text.
+import ./archive { Motive }
+import ./changes { Change }
 import ./samples { catching_letter, line }
+import ./sentence { Phrase }
+import ./town { Temper }
 
 // The player sends a letter, and on day 40 sends the latest return again, back to front.
-fn played(seed: Int) -> World {
+fn town_after_70_days(seed: Int) -> World {
   var world = World.new(seed)
   world.send(none, catching_letter(), world.pick_recipients(8))
   while world.day < 70 {
@@ -12,6 +16,12 @@ fn played(seed: Int) -> World {
     }
   }
 
+  world
+}
+
+// One of the towns where the letter is known to catch on.
+fn played(seed: Int) -> World {
+  world = town_after_70_days(seed)
   expect world.archive.copies.size > 30 and world.mailbox.size > 1
   world
 }
@@ -31,6 +41,50 @@ test "replaying the credits from a blank page gives each copy's sentences" {
 
     expect page.sorted() == wording(letter.sentences).sorted()
     expect Set.of(letter.sentences.map(sentence => sentence.id)).size == letter.sentences.size
+  }
+}
+
+// What a change with this motive has to look like, and who can make it.
+fn is_explained_by(change: Change, motive: Motive, temper: Temper) -> Bool {
+  match (change, motive) {
+    (:added(sentence), :testified) => sentence.kind is :testimonial
+    (:added(sentence), :believed) => sentence.text().starts_with("P.S. ")
+    (:dropped(sentence), :skipped) => reading.request_in(sentence.text()) is none
+    (:dropped(sentence), :doubted) => temper is :skeptical and sentence.kind is :origin | :charm
+    (:reworded(before, after), :shortened) => after.phrases == before.gist()
+    (:reworded(before, after), _) => before.phrases.size == after.phrases.size and {
+      altered = after.phrases.filter(phrase => not before.phrases.has(phrase))
+      altered.size == 1 and can_write(altered[0], motive, temper)
+    }
+    else => false
+  }
+}
+
+table can_write(phrase: Phrase, motive: Motive, temper: Temper) -> Bool {
+  :amount(_, _)                          | :misread         | _          => false
+  _                                      | :misread         | _          => true
+  :detail(:boon, _)                      | :wished          | _          => true
+  :detail(:name, _)                      | :hallowed        | :devout    => true
+  :detail(:place, _)                     | :localized       | :homebound => true
+  :detail(:doom, _)                      | :softened        | :kindly    => true
+  :detail(:doom, _) or :amount(:days, _) | :feared          | :anxious   => true
+  :amount(_, _)                          | :exaggerated     | :gossipy   => true
+  :amount(:copies, _) or :amount(:friends, _) | :economized | :thrifty   => true
+  _                                      | _                | _          => false
+}
+
+test "in any town, each change shows on the page, and fits its motive and its copyist" (seed: Int) {
+  world = town_after_70_days(seed)
+  for id, letter in world.archive.copies {
+    :townsperson(copyist) = letter.copyist else continue
+    made = world.archive.changes_in(id)
+    expect made.size == letter.motives.size
+    for change in made {
+      subject = change.subject() else panic("only the player puts sentences in a new order")
+      motive = letter.motives.get(subject) else panic("every change has a motive")
+      expect is_explained_by(change, motive, world.town.people[copyist].temper)
+      if change is :reworded(before, after) { expect before.text() != after.text() }
+    }
   }
 }
 
@@ -176,9 +230,11 @@ test "of two letters that are decided on in one day, only one is copied" {
     == [Verdict.passes(2, :hope), :drops(:weary)]
 }
 
-test "letters bring no luck" {
-  busy = played(1)
-  var quiet = World.new(1)
-  while quiet.day < busy.day { quiet.next_day() }
-  for id in busy.town.everyone() { expect busy.lives[id].diary == quiet.lives[id].diary }
+test "letters bring no luck" (seed: Int) {
+  for (town_seed, busy) in [(1, played(1)), (seed, town_after_70_days(seed))] {
+    var quiet = World.new(town_seed)
+    while quiet.day < busy.day { quiet.next_day() }
+    for id in busy.town.everyone() { expect busy.lives[id].diary == quiet.lives[id].diary }
+    expect busy.player_diary == quiet.player_diary
+  }
 }
