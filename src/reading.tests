@@ -69,6 +69,53 @@ test "the last instruction with a number counts" {
 // The claims share their lists of words with the code, so these tests spell the words out again.
 const counted = "copy copies friend friends people persons others neighbors neighbours times"
 
+test "each asking word asks, and a word like one doesn't" {
+  for word in "send copy copies pass post mail forward share".words() {
+    expect request_in("Kindly {word} this.") == 3
+    expect request_in("Kindly {word.upper_ascii()} this.") == 3
+  }
+
+  expect request_in("Kindly {each("sent", "sends", "passing", "postman", "give")} this.") is none
+}
+
+test "each number has its value" {
+  numbers = "one two three four five six seven eight nine ten eleven twelve thirteen fourteen fifteen sixteen seventeen eighteen nineteen twenty"
+  for at, word in numbers.words().list() { expect request_in("Send {word} copies.") == at + 1 }
+
+  larger = [
+    ("dozen", 12),
+    ("thirty", 30),
+    ("forty", 40),
+    ("fifty", 50),
+    ("hundred", 100),
+    ("thousand", 1000),
+  ]
+  for (word, value) in larger { expect request_in("Send a {word} copies.") == value }
+
+  expect request_in("Send zero copies.") is none
+  expect request_in("Send 007 copies.") == 7
+  expect request_in("Send {each("sixty", "million", "7th")} copies.") == 3
+}
+
+test "punctuation splits words, and numbers too" {
+  expect request_in("Quick,send(5)copies!") == 5
+  expect request_in("Send twenty-five copies.") == 5
+  expect request_in("Send 1,000 copies.") is none
+}
+
+test "a sentence is canceled from two words before its first asking word, or one after" {
+  gap = each(0..=3)
+  dears = "dear ".repeat(gap)
+  expect (request_in("{each("Not", "Never", "No", "Don't", "Don’t")} {dears}send it.") is none)
+    == (gap < 2)
+  expect (request_in("Send {dears}{each("no", "nothing")} more.") is none) == (gap == 0)
+}
+
+test "only the first asking word can be canceled" {
+  expect request_in("Send 5 copies, and do not post them late.") == 5
+  expect request_in("Do not mail this, but send 5 copies.") is none
+}
+
 test "a counted word is found up to five words after its number, and no further" {
   noun = each(counted.words().list())
   gap = each(0..=6)
