@@ -165,6 +165,9 @@ pub fn Archive.source(self, id: CopyId) -> (CopyId, Int) {
 
 // The source of every copy, found in one pass.
 pub fn Archive.sources(self) -> List<CopyId> {
+  claim result.size == @copies.size
+  claim every id, source in result { source == source_of(@copies, id) }
+
   var sources = List<CopyId>()
   for id, letter in @copies {
     sources.push(
