@@ -5,6 +5,8 @@
   instruction, any more than "Send no copies" is, so after "Send 5 copies" a reader still sends 5.
 - Should "copy" be counted where it's a verb? By the rule it is, so "One man forgot to copy this"
   has a count of 1, and overrules an earlier "Send 5 copies".
+- Should shortening be able to cut an instruction's count? Here it can, so "Pass this on, and make
+  5 copies" may become "Pass this on", for which a reader sends 3.
 
 ## Rules that must always hold
 1. Every difference between a copy and its parent is credited to the one person who copied it, and
@@ -31,7 +33,8 @@
 - A letter takes 1 or 2 days to arrive, and is decided on up to 6 days later.
 - Letters never bring luck. But luck from up to 7 days before a letter came, or while it waited,
   makes its reader keener, and they add a testimonial if they copy it.
-- Copyists never skip an instruction for being dull. They may shorten or skip a testimonial.
+- Copyists never skip an instruction for being dull, or shorten it so that it no longer asks. They
+  may shorten or skip a testimonial. A skeptic may strike out an origin or a charm, even if it asks.
 - The names and fates in origins and warnings are legend, which anyone may invent or garble.
 - Copies of one of the player's letters come back at least 12 days apart.
 - Old chains keep going when a new letter is sent. A revision keeps its parent's history.

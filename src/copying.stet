@@ -126,6 +126,15 @@ fn place_for_testimonial(letter: [Sentence]) -> Size {
 // Cuts what's dullest to this reader until the letter fits their patience. Even a patient one
 // sometimes drops a flourish. Nobody skips an instruction, since they're busy obeying it.
 fn plan_trims(reader: Reader, letter: [Sentence], edit rng: Rng) -> List<Trim> {
+  // However it's trimmed, a sentence that asked for copies still does.
+  claim result.size == letter.size
+  claim every at, sentence in letter {
+    if reading.request_in(sentence.text()) is not none {
+      result[at] is :keep
+        or (result[at] is :shorten and reading.request_in(short_text(sentence)) is not none)
+    }
+  }
+
   texts = letter.map(sentence => sentence.text())
   interests = texts.map(text => reading.interest(reader, text))
   var dullest_first = List.filled_by(letter.size, at => at)
@@ -136,8 +145,11 @@ fn plan_trims(reader: Reader, letter: [Sentence], edit rng: Rng) -> List<Trim> {
   var excess = texts.sum(text => word_count(text)) - reader.person.patience
   for at in dullest_first {
     words = word_count(texts[at])
-    saving = words - word_count(Sentence { ..letter[at], phrases: letter[at].gist() }.text())
-    if saving > 0 and rng.chance(if excess > 0 { 0.7 } else { 0.03 }) {
+    short = short_text(letter[at])
+    saving = words - word_count(short)
+    if saving > 0
+        and rng.chance(if excess > 0 { 0.7 } else { 0.03 })
+        and not loses_request(texts[at], short) {
       trims[at] = :shorten
       excess -= saving
     } else if excess > 0 and reading.request_in(texts[at]) is none {
@@ -147,4 +159,13 @@ fn plan_trims(reader: Reader, letter: [Sentence], edit rng: Rng) -> List<Trim> {
   }
 
   trims
+}
+
+fn short_text(sentence: Sentence) -> Text {
+  Sentence { ..sentence, phrases: sentence.gist() }.text()
+}
+
+// In the player's own words, the afterthought may be the instruction: "Be quick, and send it on".
+fn loses_request(whole: Str, short: Str) -> Bool {
+  reading.request_in(whole) is not none and reading.request_in(short) is none
 }

@@ -1,4 +1,5 @@
 import ./changes
+import ./forms
 import ./samples { ada, line }
 import ./sentence { wording }
 
@@ -31,6 +32,17 @@ test "shortening drops the asides" {
   transcript = copied([long], 2, patience: 2)
   expect wording(transcript.sentences) == ["It rains."]
   expect transcript.motives.get(long.id) == :shortened
+}
+
+test "an afterthought is kept if it's all that asks for copies" (seed: Int) {
+  hasty = Sentence { ..line(1, ""), phrases: forms.own_words("Be quick, and send 5 copies") }
+  transcript = copied([hasty], seed, patience: 0, temper: :kindly)
+  expect transcript.sentences[0].text() == "Be quick, and send 5 copies."
+}
+
+test "an instruction can still lose an afterthought that it doesn't need" {
+  hasty = Sentence { ..line(1, ""), phrases: forms.own_words("Send 5 copies, and be quick") }
+  expect wording(copied([hasty], 2, patience: 0).sentences) == ["Send 5 copies."]
 }
 
 test "only a copyist with recent luck testifies" (seed: Int, temper: Temper) {
