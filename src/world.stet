@@ -45,13 +45,16 @@ pub type World {
   // A copy never changes once it's posted.
   claim every method { (old @archive.copies).is_prefix_of(@archive.copies) }
 
+  // People judge the copy that reached them, and only one who passes it on is named on the next.
   claim every seen in @readings { is_verdict_on_own_copy(seen, @town.people, @archive.copies) }
   claim every letter in @archive.copies { is_made_by_its_reader(letter, @readings) }
 
+  // A copyist rests before they copy another.
   claim every letter in @archive.copies { letter.day <= @day }
   claim knows_last_copies(@lives.items, @archive.copies)
   claim copyists_rest(@archive.copies)
 
+  // The player's mail descends from what they sent, and doesn't come all at once.
   claim every id, letter in @archive.copies {
     if letter.copyist is :player { @sent.has(id) }
   }
@@ -138,7 +141,8 @@ pub fn World.next_day(edit self) {
     @day,
   )
 
-  // The rest stay in the post.
+  // Those leave the post, and the rest stay in it.
+  claim every envelope in @in_the_post { envelope.decided_on > @day }
   claim (old @in_the_post).filter(envelope => envelope.decided_on > @day).is_prefix_of(@in_the_post)
 
   @day += 1
@@ -274,6 +278,12 @@ fn World.may_return(self, copy_id: CopyId) -> Bool {
 
 // A letter takes a day or two to arrive, and may then sit on the mantelpiece.
 fn World.post(edit self, copy_id: CopyId, to: PersonId) {
+  claim @in_the_post.last() is some(sent)
+    and identical(self, World { ..old self, in_the_post: old @in_the_post + [sent], rng: @rng })
+    and sent.copy_id == copy_id
+    and sent.to == to
+    and is_timely(sent, @day)
+
   arrives = @day + @rng.between(1, 2)
   @in_the_post.push(Envelope { copy_id, to, arrives, decided_on: arrives + @rng.between(0, 6) })
 }
