@@ -184,6 +184,9 @@ test "each copyist posts the count that the letter gives, and no more" {
   while world.day < 40 { world.next_day() }
 
   expect world.archive.copies.size > 1
+  deliveries = world.readings.map(reading => (reading.copy_id, reading.reader))
+  expect Set.of(deliveries).size == deliveries.size
+
   posted = world.readings.map(reading => reading.copy_id) + world.circulating() + world.mailbox
   for id, written in world.archive.copies {
     if written.copyist is not :player { expect posted.count(other => other == id) == count }
