@@ -61,29 +61,66 @@ So "Send this to 5 of your friends" asks for 5, and "Make 7 handwritten copies" 
 within 6 days to your friends" has no count.
 
 ## What's proved
+These hold in every town, whatever you type, unless the game has crashed. That it doesn't crash is
+only tested.
+
+**Credit**
 - Every sentence that was added, reworded or dropped on the way to a copy is credited to the
-  copyist of the copy where that happened, and no other change of a sentence is credited to anyone.
-- When a townsperson copies a letter, each testimonial in it was either handed down, whole or
-  without its asides, or gives their own name and luck from the diary that they were given.
-- Whatever you type, a testimonial's luck blank is filled from the diary that it's given.
-- Nobody passes a letter on unless the text that they judge asks them to and holds the thing that
-  swayed them.
+  copyist of the copy where that happened. So is a new order, exactly when two sentences changed
+  places. Nobody is credited with anything else, and only a faithful copy has no changes.
+- A townsperson who is named on a copy read its parent that day, and chose to pass it on.
+- No two sentences of a letter share an id, and a new one never takes the id of one that was lost.
+- A copy never changes once it's posted. `send` files your draft, as it stands, as a new copy.
+
+**Testimonials**
+- A sentence that's handed down keeps its kind. A testimonial also keeps its words, whole or
+  without its asides.
+- A townsperson adds nothing but a testimonial or one of their temper's postscripts. The testimonial
+  gives their own name and trade, luck from their own diary that they'd had by then, and how long
+  before or after the letter it came. It says nothing else.
+- A copyist whose luck came up to 7 days before the letter, or since, does add one.
+- A new testimonial in a letter that you send is one of the forms, with luck from your own diary.
+  Its other blanks are yours to fill.
+- A diary is only added to, and only as a new day begins.
+
+**Readers**
+- Each envelope is read once, on its day, by the person that it was sent to. They judge the plain
+  text of the copy in it, with their own character, friends, luck and last copy.
+- Nobody passes a letter on unless that text asks them to and holds the thing that swayed them.
 - The count is read from a letter's words by the rule above, and the last instruction with a count
   wins. A reader who passes the letter on chooses to send that many, or 3 if there's no count, or
   one for each friend if that's fewer.
 - That count is the work that a reader weighs against the letter's appeal, and nobody passes on a
   letter whose count is 100 or more.
-- Filing a new copy leaves all the earlier ones as they were.
+- Nobody makes two copies less than 21 days apart, and nobody is weary for longer than that.
+- When a copyist chooses what to trim, they leave each sentence that asked for copies still asking.
+
+**The post**
+- A reader who passes a letter on makes one copy, and posts it exactly as many times as they chose
+  to, to their friends and at most once to you. One who drops it posts nothing.
+- An envelope arrives in 1 or 2 days, and is decided on up to 6 days later.
+- Your mail descends from a letter that you sent, through at least four hands since yours.
+- Two returns of one letter are at least 12 days apart. Another letter's returns don't delay them.
+
+**Refusals**
+- A refused line changes nothing in the game.
 
 ## What's only tested
-- That the town hands those rules the right copy, copyist and diary, and that `who` and `history`
-  print the right credits. Tests run whole towns and check the letters' plain text.
+- That a sentence's phrases are joined into the right text. The proofs about credit and
+  testimonials stop at the phrases.
+- That `who` and `history` print the right credits, once each and oldest first. Tests compare all
+  that they print with a plain model, in random towns. The other commands' output has examples.
+- That each change shows on the page and is given the right motive, and that copyists trim just
+  what they chose to.
 - That a sentence is split into the right words, that the lists of words are those above, and which
   sentences ask. The proofs about the count take these as given.
-- That a copyist posts as many envelopes as they chose to.
-- That a new order of sentences is credited, and that each change is given the right motive.
-- That the same words get the same verdict, whatever they descend from. A reader is given only the
-  plain text of their copy. Which words sway, and how much, is tested by examples.
-- That a testimonial is true about when the luck came, and that you can't reword one.
-- That your mail has been through at least four hands since yours.
-- That no line crashes the game, and that a refused line changes no letter.
+- Which words sway a reader, and how much, and what their patience and their last copy hide.
+- That only the testimonial forms have a blank for luck, and that `edit` refuses any testimonial.
+- That letters bring no luck, that a copyist's envelopes go to different friends, and that chains
+  do spread and come back.
+- That no line crashes the game. Tests type random lines, and every command with a dozen arguments,
+  while writing, answering, studying a return and revising one.
+
+## What's checked at run time
+The indexes and sums that the compiler hasn't proved safe are checked as the game runs. If one were
+wrong, the game would stop and not print a wrong answer.
