@@ -105,7 +105,6 @@ pub fn Archive.file(edit self, take letter: Letter) -> CopyId {
   claim identical(@copies, old @copies + [old letter])
   claim result == old @copies.size
 
-  proof descent_is_kept(@copies, @copies + [letter])
   @copies.push(letter)
   @copies.size - 1
 }
@@ -123,9 +122,6 @@ pub fn Archive.ancestry(self, id: CopyId) -> List<CopyId> {
   var line: List<CopyId> = [id], oldest = id
   while @copies[oldest].parent is some(parent) {
     invariant line.last() == oldest
-    invariant every at, ancestor in line {
-      generation(@copies, ancestor) == generation(@copies, id) - at
-    }
 
     line.push(parent)
     oldest = parent

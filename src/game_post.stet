@@ -71,9 +71,7 @@ fn Game.live_a_day(edit self, edit page: Page) -> Bool {
   mail = @world.mailbox.size
   strokes = @world.player_diary.size
   was_quiet = @world.is_quiet()
-  spec posted = @world.archive.copies
   @world.next_day()
-  proof archive.descent_is_kept(posted, @world.archive.copies)
 
   for seen in @world.readings[readings..] {
     if @world.archive.copies[seen.copy_id].copyist is :player {

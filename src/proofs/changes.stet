@@ -11,6 +11,8 @@ proof fn shared_ids_show_swaps(ids: [SentenceId], others: [SentenceId]) {
   }
 
   if not ids.all_distinct(id => id) or not others.all_distinct(id => id) { return }
+
+  // Leaving out the ids that aren't shared changes the order of neither list.
   sharing_keeps_order(ids, others)
   sharing_keeps_order(others, ids)
   prove has_swapped_pair(ids, others) == has_swapped_pair(shared(ids, others), shared(others, ids))
