@@ -231,6 +231,14 @@ fn World.pass_on(edit self, envelope: Envelope, reader: Reader, copies: Int) {
   // A new testimonial counts its days from when this envelope came.
   claim @archive.copies.last() is some(letter) and dates_luck_from(letter, envelope, self)
 
+  // The copyist is given all of their diary, so recent luck is always told.
+  claim if any stroke in @lives[envelope.to].diary { stroke.day >= envelope.arrives - 7 } {
+    @archive.copies.last() is some(letter) and any written in letter.sentences {
+      written.kind is :testimonial
+        and written.id.generation == generation_after(old @archive.copies, envelope.copy_id)
+    }
+  }
+
   parent = envelope.copy_id
   transcript = copying.copy_out(
     Copyist { reader, diary: @lives[envelope.to].diary, arrived: envelope.arrives },
