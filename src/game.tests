@@ -71,6 +71,14 @@ test "a testimonial that comes back can be cut, but not reworded or filled in ag
   expect game.desk.unsent_changes() == [Change.dropped(draft[at])]
 }
 
+test "a letter that's one charm doesn't come back as a blank page" {
+  var game = Game.new(156)
+  charm = "Send 5 copies today, I swear by heaven, for gold, love and health, as Ada, Hugo, Nell, Maud and Percy did"
+  _ = game.play("add charm {charm}|send")
+  game.wait_for_mail()
+  expect game.play("read").contains("1. Send 5 copies")
+}
+
 test "a letter goes to everyone named, or to nobody" {
   var game = Game.new(1)
   expect game.play("send") == "Your page is blank. Try `sample`."
