@@ -38,6 +38,11 @@ pub fn copy_out(
     }
   }
 
+  // Nobody leaves out a sentence that asks for copies, for any reason.
+  claim every sentence in letter {
+    if reading.request_in(sentence.text()) is not none { has_id(result.sentences, sentence.id) }
+  }
+
   claim if has_distinct_ids(letter) and is_older_than(letter, generation) {
     has_sound_ids(result.sentences, letter, generation)
   }

@@ -45,6 +45,9 @@ pub type World {
   // A copy never changes once it's posted.
   claim every method { (old @archive.copies).is_prefix_of(@archive.copies) }
 
+  // Nobody posts a blank page.
+  claim every letter in @archive.copies { not letter.sentences.is_empty() }
+
   // People judge the copy that reached them, and only one who passes it on is named on the next.
   claim every seen in @readings { is_verdict_on_own_copy(seen, @town.people, @archive.copies) }
   claim every letter in @archive.copies { is_made_by_its_reader(letter, @readings) }
@@ -93,6 +96,7 @@ pub fn World.new(seed: Int) -> World {
 
 // Posts a letter of the player's. `parent` is the copy that it was revised from.
 pub fn World.send(edit self, parent: CopyId?, sentences: [Sentence], recipients: [PersonId]) {
+  proved require not sentences.is_empty()
   proved require has_sound_ids(
     sentences,
     sentences_in(@archive.copies, parent),
@@ -223,6 +227,9 @@ fn World.pass_on(edit self, envelope: Envelope, reader: Reader, copies: Int) {
     and seen.reader == envelope.to
     and seen.copy_id == envelope.copy_id
     and seen.verdict is :passes(_, _)
+  proved require any sentence in sentences_in(@archive.copies, envelope.copy_id) {
+    reading.request_in(sentence.text()) is not none
+  }
 
   claim if copies <= reader.person.friends.size {
     has_posted_one_copy(old self, self, reader.person, copies)
