@@ -20,6 +20,7 @@
 7. Nobody sends more copies than their own copy asks for, by the rule for counts in README.md.
 8. A reader weighs the work of the count that this rule gives, whatever words stand between the
    number and its counted word.
+9. Nobody posts a blank page.
 
 ## Other rules
 - A reader's choice has no dice in it. It follows from the text, who they are and their recent past.
@@ -33,8 +34,8 @@
 - A letter takes 1 or 2 days to arrive, and is decided on up to 6 days later.
 - Letters never bring luck. But luck from up to 7 days before a letter came, or while it waited,
   makes its reader keener, and they add a testimonial if they copy it.
-- Copyists never skip an instruction for being dull, or shorten it so that it no longer asks. They
-  may shorten or skip a testimonial. A skeptic may strike out an origin or a charm, even if it asks.
+- Copyists never leave out a sentence that asks for copies, or shorten it so that it no longer asks.
+  They may shorten or skip a testimonial. A skeptic may strike out any other origin or charm.
 - The names and fates in origins and warnings are legend, which anyone may invent or garble.
 - Copies of one of the player's letters come back at least 12 days apart.
 - Old chains keep going when a new letter is sent. A revision keeps its parent's history.

@@ -93,11 +93,13 @@ only tested.
 - That count is the work that a reader weighs against the letter's appeal, and nobody passes on a
   letter whose count is 100 or more.
 - Nobody makes two copies less than 21 days apart, and nobody is weary for longer than that.
-- When a copyist chooses what to trim, they leave each sentence that asked for copies still asking.
+- No copyist leaves out a sentence that asked for copies. When they choose what to shorten, they
+  leave it still asking, though perhaps not for the same count.
 
 **The post**
 - A reader who passes a letter on makes one copy, and posts it exactly as many times as they chose
   to, to their friends and at most once to you. One who drops it posts nothing.
+- Nobody posts a blank page.
 - An envelope arrives in 1 or 2 days, and is decided on up to 6 days later.
 - Your mail descends from a letter that you sent, through at least four hands since yours.
 - Two returns of one letter are at least 12 days apart. Another letter's returns don't delay them.

@@ -63,6 +63,9 @@ pub fn copy_out(
       :keep if sentence.kind is :testimonial => sentences.push(sentence)
       :keep => match quirks.retell(copyist.reader.person, sentence, edit rng) {
         none => sentences.push(sentence)
+        // Even a skeptic leaves in what they're busy obeying.
+        some(:struck_out(_)) if reading.request_in(sentence.text()) is not none =>
+          sentences.push(sentence)
         some(:struck_out(motive)) => motives[sentence.id] = motive
         some(:reworded(phrases, motive)) => {
           sentences.push(Sentence { ..sentence, phrases })

@@ -45,6 +45,13 @@ test "an instruction can still lose an afterthought that it doesn't need" {
   expect wording(copied([hasty], 2, patience: 0).sentences) == ["Send 5 copies."]
 }
 
+test "a skeptic strikes out an origin or a charm, unless it asks for copies" {
+  kind = each(sentence.Kind.origin, :charm)
+  letter = [Sentence { ..line(1, "bow twice"), kind }, Sentence { ..line(2, "pass it on"), kind }]
+  survivors = List.filled_by(50, seed => copied(letter, seed, temper: :skeptical).survivors())
+  expect Set.of(survivors).keys().sorted() == [[1, 2], [2]]
+}
+
 test "only a copyist with recent luck testifies" (seed: Int, temper: Temper) {
   letter = [line(1, "gold will come")]
   for (day, expected) in [(10, 1), (2, 0)] {

@@ -76,7 +76,7 @@ test "a letter that's one charm doesn't come back as a blank page" {
   charm = "Send 5 copies today, I swear by heaven, for gold, love and health, as Ada, Hugo, Nell, Maud and Percy did"
   _ = game.play("add charm {charm}|send")
   game.wait_for_mail()
-  expect game.play("read").contains("1. Send 5 copies")
+  expect game.play("read").contains("1. Send 9 copies today")  // Gossips have raised the count.
 }
 
 test "a letter goes to everyone named, or to nobody" {
