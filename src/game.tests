@@ -120,6 +120,11 @@ test "a reader finds the count in everyday phrases" {
     ].join(" ")
 }
 
+test "a T by itself doesn't cancel an instruction" {
+  expect news_of_ada("add instruction {each("Win a T-shirt:", "Mrs T. says")} send 5 copies")
+    .starts_with("Day 5 Ada Tibbs sent 5 copies")
+}
+
 test "a reader balks at a large count, however it's put" {
   expect news_of_ada("add instruction Send this to 500 {each("friends", "of your friends")}")
     == [
