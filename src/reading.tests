@@ -111,6 +111,37 @@ test "a sentence is canceled from two words before its first asking word, or one
   expect (request_in("Send {dears}{each("no", "nothing")} more.") is none) == (gap == 0)
 }
 
+// What may come before an asking word. `words` has an x for each of its words that cancels, and a
+// dash for each that doesn't.
+table Opening | text: Str     | words: Str {
+  plain_not   | "NOT"         | "x"
+  never_ever  | "never, ever" | "x-"
+  plain_no    | "No!"         | "x"
+  typed       | "don't"       | "-x"
+  capitals    | "WON'T"       | "-x"
+  curly       | "can’t"       | "-x"
+  backward    | "can‘t"       | "-x"
+  modifier    | "mustnʼt"     | "-x"
+  grave       | "don`t"       | "-x"
+  acute       | "don´t"       | "-x"
+  quoted      | "'shan't'"    | "-x"
+  doubled     | "needn't've"  | "-x-"
+  initial     | "T."          | "-"
+  shirt       | "T-shirts"    | "--"
+  archaic     | "'t"          | "-"
+  possessive  | "Ben's"       | "--"
+  ends_in_n   | "win"         | "-"
+  lookalikes  | "knot note"   | "--"
+  nothing     | "nothing"     | "-"
+}
+
+test "only not, never, no and n't cancel, and only from the two words before" {
+  (first, second) = (each(Opening.all), each(Opening.all))
+  is_canceled = "{first.words}{second.words}".last_bytes(2).has('x')
+  expect request_in("{first.text} {second.text} send 5 copies.")
+    == if is_canceled { none } else { 5 }
+}
+
 test "only the first asking word can be canceled" {
   expect request_in("Send 5 copies, and do not post them late.") == 5
   expect request_in("Do not mail this, but send 5 copies.") is none
