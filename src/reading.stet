@@ -232,9 +232,7 @@ spec fn gives_count(text: Text) -> Bool {
 pub fn request_in(text: Str) -> Int? {
   words = plain_words(text)
   verb = try words.find_where(word => asking_words.has(word))
-
-  // "Don't" has been split at its apostrophe.
-  if mentions(words[..verb].last_items(2), "not never no t") { return none }
+  if mentions(words[..verb].last_items(2), "not never no") { return none }
   if mentions(words[verb + 1..].first_items(1), "no nothing") { return none }
   copies = count_in(words) else customary_copies
   if copies > 0 { copies } else { none }
@@ -301,12 +299,20 @@ const small_numbers = word_list("""
   sixteen seventeen eighteen nineteen twenty
   """)
 
-// The words in lower case, without their punctuation.
+// The ways that people type n't.
+const contractions = word_list("n't n’t n‘t nʼt n`t n´t")
+
+// The words in lower case, without their punctuation. "Don't" is "don" and "not".
 fn plain_words(text: Str) -> List<Text> {
+  var plain = text.lower_ascii()
+  for contraction in contractions {
+    if plain.contains(contraction) { plain = plain.replace(contraction, "n not") }
+  }
+
   unicode
-    .split_where(text, char => not unicode.is_letter(char) and not char.is_digit())
+    .split_where(plain, char => not unicode.is_letter(char) and not char.is_digit())
     .filter(word => not word.is_empty())
-    .map(word => word.lower_ascii())
+    .map(word => "{word}")
 }
 
 fn mentions(words: [Text], vocabulary: Str) -> Bool {
