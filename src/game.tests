@@ -133,6 +133,12 @@ test "a reader balks at a large count, however it's put" {
     ].join(" ")
 }
 
+test "a deadline sways a reader, even after a longer span of days" {
+  var game = Game.new(7)
+  _ = game.play("add promise Gold will stay 30 days, and come in 3 days|add charm Send 5 copies")
+  expect game.play("send Ada|wait 4").starts_with("Day 5 Ada Tibbs sent 5 copies")
+}
+
 test "the player is told when the town is tired" {
   var game = Game.new(1)
   expect not game.play("sample|send").contains("weary")
