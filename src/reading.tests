@@ -189,6 +189,29 @@ test "a deadline's number still has to stand next to its days" {
   expect not has_lure(reader(:kindly), "Within 4 short days.", :deadline)
 }
 
+table Clause  | text: Str         | lure: Lure? {
+  riches      | "gold will come"  | :hope
+  neighbor    | "Hugo says so"    | :friend
+  threat      | "beware"          | :dread
+  piety       | "by heaven"       | :faith
+  local       | "in this parish"  | :home
+  oath        | "it's true"       | :witness
+  age         | "for 300 years"   | :antiquity
+  haste       | "today"           | :deadline
+  one_day     | "in one day"      | :deadline
+  week        | "within 7 days"   | :deadline
+  over_a_week | "within 8 days"   | none
+  month       | "for thirty days" | none
+  count       | "to 2 friends"    | none
+  vague       | "for a few days"  | none
+}
+
+test "a sentence holds just the lures of its clauses, in any order" (clauses: List<Clause>) {
+  text = clauses.map(clause => clause.text).join(", ")
+  expect lures(Reader { ..reader(:kindly), friend_names: ["Hugo"] }, [text])
+    == Lure.all.filter(lure => clauses.any(clause => clause.lure == lure))
+}
+
 // None of these sways a reader.
 type Filler = of | your | very | best | handwritten
 type Fillers = List<Filler> where it.size <= 4
