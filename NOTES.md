@@ -28,8 +28,8 @@
 - A sentence that starts after a reader's patience has run out can't sway them, and nor can one from
   the last letter that they copied. An instruction is found wherever it stands.
 - Nobody sends more than 8 copies, one for each friend. All of one person's copies are alike.
-- The rule for counts isn't used for other numbers. A deadline is a number right before "day" or
-  "days", and copyists only alter digits that stand right before their noun, as in "5 friends".
+- The rule for counts isn't used for other numbers. A deadline is any number up to 7 right before
+  "day" or "days". Copyists only alter digits that stand right before their noun, as in "5 friends".
 - Someone who has copied a letter copies no other for 21 days.
 - A letter takes 1 or 2 days to arrive, and is decided on up to 6 days later.
 - Letters never bring luck. But luck from up to 7 days before a letter came, or while it waited,

@@ -188,8 +188,7 @@ fn has_lure(reader: Reader, text: Str, lure: Lure) -> Bool {
     :home => mentions(words, "our parish town neighbor neighbors neighbour neighbours")
     :witness => mentions(words, "i true swear witness witnesses")
     :antiquity => mentions(words, "world years ancient century centuries")
-    :deadline => mentions(words, "today tonight midnight hurry")
-      or (number_before(words, "day days") is some(days) and days <= 7)
+    :deadline => mentions(words, "today tonight midnight hurry") or has_near_deadline(words)
   }
 }
 
@@ -271,13 +270,15 @@ spec fn is_count(words: [Text], at: Int) -> Bool {
     }
 }
 
-// The first number that stands right before one of these nouns.
-fn number_before(words: [Text], nouns: Str) -> Int? {
+// Whether any number of a week or less stands right before "day" or "days".
+fn has_near_deadline(words: [Text]) -> Bool {
   for at in 1..words.size {
-    if is_among(words[at], nouns) and number_of(words[at - 1]) is some(number) { return number }
+    if is_among(words[at], "day days") and number_of(words[at - 1]) is some(days) and days <= 7 {
+      return true
+    }
   }
 
-  none
+  false
 }
 
 fn number_of(word: Str) -> Int? {
