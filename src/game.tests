@@ -14,6 +14,12 @@ test "a letter is assembled from forms and own words" {
     == "Your letter, in 9 words: 1. This letter was begun by Aunt Jo in Hull."
 }
 
+test "own words aren't given a second closing mark" {
+  var game = Game.new(1)
+  expect game.play("add origin Dear friend,|add warning She said “Beware.”|add charm (Or else!)")
+    == "Your letter, in 7 words: 1. Dear friend, 2. She said “Beware.” 3. (Or else!)"
+}
+
 test "a refusal says what to do" {
   var game = Game.new(1)
   expect game.play("cut 1") == "There's no sentence yet."
