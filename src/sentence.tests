@@ -7,6 +7,13 @@ test "a sentence gets a capital and one closing mark" {
   expect promise([:fixed("it works!")]).text() == "It works!"
 }
 
+test "a full stop is added only where there's no mark, inside any quotes and brackets" {
+  mark = each("", ".", "!", "?", "?!", "...", "…", ",", ";", ":", "—", "。", "！", "？")
+  closers = ["", "\"", "'", "”", "’", "»", ")", "]"]
+  typed = "Beware{mark}{each(closers)}{each(closers)}"
+  expect promise([:fixed(typed)]).text() == if mark.is_empty() { "{typed}." } else { typed }
+}
+
 test "an amount agrees with its noun" {
   expect Phrase.amount(:copies, 1).text() == "1 copy"
   expect Phrase.amount(:copies, 2000).text() == "2000 copies"
