@@ -39,6 +39,7 @@
 - The names and fates in origins and warnings are legend, which anyone may invent or garble.
 - Copies of one of the player's letters come back at least 12 days apart.
 - Old chains keep going when a new letter is sent. A revision keeps its parent's history.
+- A sentence gets a full stop, unless it ends in a mark of its own, inside any quotes or brackets.
 - Nothing is saved between runs.
 - `wait` stops early for mail, for the player's own luck, or when the last copy is dropped.
 - `new`, `sample` and `revise` replace the draft without asking.

@@ -55,10 +55,14 @@ pub fn Phrase.text(self) -> Text {
   }
 }
 
-// The sentence as it stands on the page, with a capital and a full stop.
+const closing_marks = ".!?…,;:—。！？"
+const quotes_and_brackets = "\"'”’»)]"
+
+// The sentence as it stands on the page, with a capital, and a full stop if it has no other mark.
 pub fn Sentence.text(self) -> Text {
   text = capitalized(@phrases.map(phrase => phrase.text()).join(""))
-  is_closed = [".", "!", "?", ".\"", "!\"", "?\""].any(mark => text.ends_with(mark))
+  (inside, _) = unicode.split_suffix_where(text, char => quotes_and_brackets.chars.has(char))
+  is_closed = inside.chars.last() is some(char) and closing_marks.chars.has(char)
   if is_closed { text } else { "{text}." }
 }
 
