@@ -246,6 +246,13 @@ fn Game.expect_true_credits(edit self) {
   }
 }
 
+test "nobody is named for putting a fate in place of the same fate" {
+  var game = Game.new(2)
+  _ = game.play("sample|edit 5||died twice.|send")
+  game.wait_for_mail()
+  game.expect_true_credits()
+}
+
 table Revision | lines: Str {
   reword       | "edit 1 Our town has had this 3 times, and loved it"
   cut          | "cut 2"
