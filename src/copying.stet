@@ -38,6 +38,15 @@ pub fn copy_out(
     }
   }
 
+  // A sentence that's handed down is either untouched, or reads differently on the page.
+  claim if has_distinct_ids(letter) and is_older_than(letter, generation) {
+    every written in result.sentences {
+      every received in letter {
+        if received.id == written.id { written == received or written.text() != received.text() }
+      }
+    }
+  }
+
   // Nobody leaves out a sentence that asks for copies, for any reason.
   claim every sentence in letter {
     if reading.request_in(sentence.text()) is not none { has_id(result.sentences, sentence.id) }
@@ -52,6 +61,9 @@ pub fn copy_out(
   for at, sentence in letter {
     invariant every written in sentences { has_id(letter[..at], written.id) }
     invariant if has_distinct_ids(letter) { has_distinct_ids(sentences) }
+    invariant every done in letter[..at] {
+      if reading.request_in(done.text()) is not none { has_id(sentences, done.id) }
+    }
 
     match trims[at] {
       :skip => motives[sentence.id] = :skipped
@@ -80,6 +92,10 @@ pub fn copy_out(
     phrases = luck.testimony(copyist.reader.person, stroke, copyist.arrived)
     sentences.insert(place_for_testimonial(sentences), Sentence { id, kind: :testimonial, phrases })
     motives[id] = :testified
+  }
+
+  prove if has_distinct_ids(letter) and is_older_than(letter, generation) {
+    has_distinct_ids(sentences) and not has_id(sentences, SentenceId { generation, serial: 1 })
   }
 
   if postscript(copyist.reader, letter, generation, edit rng) is some(charm) {
@@ -141,6 +157,10 @@ fn plan_trims(reader: Reader, letter: [Sentence], edit rng: Rng) -> List<Trim> {
       result[at] is :keep
         or (result[at] is :shorten and reading.request_in(short_text(sentence)) is not none)
     }
+  }
+
+  claim every at, sentence in letter {
+    if result[at] is :shorten { short_text(sentence) != sentence.text() }
   }
 
   texts = letter.map(sentence => sentence.text())

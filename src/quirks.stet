@@ -13,6 +13,10 @@ const name_slip_chance = 0.08
 
 // Makes at most one change to a sentence, so that each change has one motive.
 pub fn retell(person: Person, sentence: Sentence, edit rng: Rng) -> Retelling? {
+  claim if result is some(:reworded(phrases, _)) {
+    Sentence { ..sentence, phrases }.text() != sentence.text()
+  }
+
   if objection(person.temper, sentence.kind) is some(motive) and rng.chance(strike_chance) {
     return :struck_out(motive)
   }
