@@ -68,6 +68,7 @@ only tested.
 - Every sentence that was added, reworded or dropped on the way to a copy is credited to the
   copyist of the copy where that happened. So is a new order, exactly when two sentences changed
   places. Nobody is credited with anything else, and only a faithful copy has no changes.
+- A sentence that a townsperson rewords always reads differently afterward.
 - A townsperson who is named on a copy read its parent that day, and chose to pass it on.
 - No two sentences of a letter share an id, and a new one never takes the id of one that was lost.
 - A copy never changes once it's posted. `send` files your draft, as it stands, as a new copy.
@@ -108,12 +109,12 @@ only tested.
 - A refused line changes nothing in the game.
 
 ## What's only tested
-- That a sentence's phrases are joined into the right text. The proofs about credit and
-  testimonials stop at the phrases.
+- That a sentence's phrases are joined into the right text. The proofs about testimonials stop at
+  the phrases.
 - That `who` and `history` print the right credits, once each and oldest first. Tests compare all
   that they print with a plain model, in random towns. The other commands' output has examples.
-- That each change shows on the page and is given the right motive, and that copyists trim just
-  what they chose to.
+- That each change is given the right motive, that copyists trim just what they chose to, and that
+  retyping a sentence's own words isn't counted as a change.
 - That a sentence is split into the right words, that the lists of words are those above, and which
   sentences ask. The proofs about the count take these as given.
 - Which words sway a reader, and how much, and what their patience and their last copy hide.

@@ -23,10 +23,10 @@ pub fn retell(person: Person, sentence: Sentence, edit rng: Rng) -> Retelling? {
 
   for at, phrase in sentence.phrases {
     (altered, motive) = alter(person, phrase, edit rng) else continue
-    if altered.text().equals_no_case_ascii(phrase.text()) { continue }
-    var phrases = sentence.phrases
-    phrases[at] = altered
-    return :reworded(phrases, motive)
+    var retold = sentence
+    retold.phrases[at] = altered
+    if retold.text().equals_no_case_ascii(sentence.text()) { continue }
+    return :reworded(retold.phrases, motive)
   }
 
   none
