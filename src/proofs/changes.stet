@@ -14,7 +14,7 @@ proof fn shared_ids_show_swaps(ids: [SentenceId], others: [SentenceId]) {
 
   // Leaving out the ids that aren't shared changes the order of neither list.
   sharing_keeps_order(ids, others)
-  sharing_keeps_order(others, ids)
+  sharing_keeps_order(others, ids)  // The same, the other way round.
   prove has_swapped_pair(ids, others) == has_swapped_pair(shared(ids, others), shared(others, ids))
   if not has_swapped_pair(ids, others) {
     unswapped_lists_are_equal(shared(ids, others), shared(others, ids))
