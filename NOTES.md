@@ -7,13 +7,19 @@
   has a count of 1, and overrules an earlier "Send 5 copies".
 - Should shortening be able to cut an instruction's count? Here it can, so "Pass this on, and make
   5 copies" may become "Pass this on", for which a reader sends 3.
+- Should canceling stop at a comma or a full stop? Here it doesn't, so "Don't delay, send 5 copies"
+  doesn't ask. Nor does "Send no money. Make 5 copies", if it's typed as one sentence.
+- Should "1,000" be one number? Here it's two, so "Send 1,000 copies" has a count of 0, and doesn't
+  ask.
+- Should a letter that's been put aside be recoverable? Here `new`, `sample` and `revise` replace the
+  draft at once, and no command brings back an unsent draft, or an earlier letter as it was sent.
 
 ## Rules that must always hold
 1. Every difference between a copy and its parent is credited to the one person who copied it, and
    nobody is credited with a change that they didn't make.
 2. Nobody adds a testimonial about luck they never had, or changes what someone else's says happened.
 3. Whether a reader passes a letter on depends on the wording that actually reached them, and never
-   on what an earlier copy said.
+   on what it said in other hands.
 4. A copy never changes once it's posted. Revising one makes a new copy.
 5. What lands in my mailbox is a real, distant descendant of a letter that I sent.
 6. No line that I type crashes the game, and one that's refused leaves my letter as it was.
@@ -23,15 +29,17 @@
 9. Nobody posts a blank page.
 
 ## Other rules
-- A reader's choice has no dice in it. It follows from the text, who they are and their recent past.
+- A reader's choice has no dice in it. It follows from the text, who they are and their own past.
 - Readers know a fixed list of English words, in src/reading.stet. Each kind of appeal counts once.
-- A sentence that starts after a reader's patience has run out can't sway them, and nor can one from
-  the last letter that they copied. An instruction is found wherever it stands.
+- A sentence that starts after a reader's patience has run out can't sway them, and nor can one that
+  they wrote in their last copy, however long ago. An instruction is found wherever it stands.
 - Nobody sends more than 8 copies, one for each friend. All of one person's copies are alike.
+- A copyist who alters the count still sends the number that they were asked for.
 - The rule for counts isn't used for other numbers. A deadline is any number up to 7 right before
   "day" or "days". Copyists only alter digits that stand right before their noun, as in "5 friends".
 - Someone who has copied a letter copies no other for 21 days.
-- A letter takes 1 or 2 days to arrive, and is decided on up to 6 days later.
+- A letter takes 1 or 2 days to arrive, and is decided on up to 6 days later. One to the player
+  comes the day that it's posted.
 - Letters never bring luck. But luck from up to 7 days before a letter came, or while it waited,
   makes its reader keener, and they add a testimonial if they copy it.
 - Copyists never leave out a sentence that asks for copies, or shorten it so that it no longer asks.

@@ -55,7 +55,7 @@ with a count wins. With no count, a reader sends 3.
 A sentence asks if it has an asking word, unless its first one is canceled: by not, never, no or n't
 in the two words before it, or by no or nothing right after it. A sentence whose count is 0 doesn't
 ask either. Capitals don't matter, and punctuation splits words, so "twenty-five" is two numbers,
-and so is "1,000".
+and so is "1,000". Each numbered item of a letter is one sentence, even with full stops inside.
 
 So "Send this to 5 of your friends" asks for 5, and "Make 7 handwritten copies" for 7. "Send this
 within 6 days to your friends" has no count.
@@ -101,7 +101,7 @@ only tested.
 - A reader who passes a letter on makes one copy, and posts it exactly as many times as they chose
   to, to their friends and at most once to you. One who drops it posts nothing.
 - Nobody posts a blank page.
-- An envelope arrives in 1 or 2 days, and is decided on up to 6 days later.
+- An envelope to a townsperson arrives in 1 or 2 days, and is decided on up to 6 days later.
 - Your mail descends from a letter that you sent, through at least four hands since yours.
 - Two returns of one letter are at least 12 days apart. Another letter's returns don't delay them.
 
@@ -117,7 +117,8 @@ only tested.
   retyping a sentence's own words isn't counted as a change.
 - That a sentence is split into the right words, that the lists of words are those above, and which
   sentences ask. The proofs about the count take these as given.
-- Which words sway a reader, and how much, and what their patience and their last copy hide.
+- Which words sway a reader, and how much, how much work a count below 100 is, and what their
+  patience and their last copy hide.
 - That only the testimonial forms have a blank for luck, and that `edit` refuses any testimonial.
 - That letters bring no luck, that a copyist's envelopes go to different friends, and that chains
   do spread and come back.
