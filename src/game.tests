@@ -131,6 +131,28 @@ test "a T by itself doesn't cancel an instruction" {
     .starts_with("Day 5 Ada Tibbs sent 5 copies")
 }
 
+test "a word cancels only its own clause, whose number isn't the count" {
+  (instruction, sent) = each(
+    ("Don't delay, send 5 copies", 5),
+    ("Send no money. Make 5 copies", 5),
+    ("Do not send 9 copies. Send this to 6 dear, good friends", 6),
+    ("Pass this on; never send it to 7 people", 3),
+  )
+  expect news_of_ada("add instruction {instruction}")
+    == [
+      "Day 5 Ada Tibbs sent {sent} copies: it spoke of the very thing they hope for.",
+      "Day 5 Nothing for you today.",
+    ].join(" ")
+}
+
+test "a later clause can be canceled too" {
+  expect news_of_ada("add instruction Be wise, do not send 5 copies")
+    == [
+      "Day 5 Ada Tibbs dropped it: they saw no instruction to pass it on.",
+      "Day 5 The last copy is gone, and the chain is broken.",
+    ].join(" ")
+}
+
 test "a reader balks at a large count, however it's put" {
   expect news_of_ada("add instruction Send this to 500 {each("friends", "of your friends")}")
     == [
