@@ -147,6 +147,94 @@ test "only the first asking word can be canceled" {
   expect request_in("Do not mail this, but send 5 copies.") is none
 }
 
+const clause_marks = ". , ; : ! ? … —"
+
+test "each of the eight marks ends a clause, and no other does" {
+  space = each("", " ")
+  for mark in clause_marks.words() {
+    expect request_in("Never{mark}{space}send 5 copies.") == 5
+    expect request_in("Send{mark}{space}no fewer than 5 copies.") == 5
+    expect request_in("Pass it on{mark}{space}don't send 9 copies.") == 3
+  }
+
+  for mark in "- – ( ) \" ' / 。".words() {
+    expect request_in("Never{mark}{space}send 5 copies.") is none
+    expect request_in("Send{mark}{space}no fewer than 5 copies.") is none
+    expect request_in("Pass it on{mark}{space}don't send 9 copies.") == 9
+  }
+}
+
+// One of each kind of word that README.md's rule tells apart, and a mark.
+table Piece | text: Str | number: Int? {
+  negation  | "not"     | none
+  no        | "no"      | none
+  nothing   | "nothing" | none
+  send      | "send"    | none
+  copies    | "copies"  | none
+  friends   | "friends" | none
+  days      | "days"    | none
+  zero      | "0"       | 0
+  five      | "5"       | 5
+  seven     | "seven"   | 7
+  filler    | "dear"    | none
+  mark      | ","       | none
+}
+
+// A plain model of that rule, which shares nothing with the code.
+fn is_in_canceled_clause(pieces: [Piece], at: Int) -> Bool {
+  var start = at, end = at
+  while start > 0 and pieces[start - 1] is not :mark { start -= 1 }
+  while end < pieces.size and pieces[end] is not :mark { end += 1 }
+  for verb in start..end {
+    if pieces[verb] is not :send | :copies { continue }
+    return pieces[max(start, verb - 2)..verb].any(piece => piece is :negation | :no)
+      or (verb + 1 < end and pieces[verb + 1] is :no | :nothing)
+  }
+
+  false
+}
+
+fn modeled_count(pieces: [Piece]) -> Int? {
+  for at, piece in pieces {
+    if piece.number is none or is_in_canceled_clause(pieces, at) { continue }
+    following = pieces[at + 1..].filter(next => next is not :mark)
+    decisive =
+      following.first_items(5).first_where(next => next is not :negation | :no | :nothing | :filler)
+    if decisive is some(:copies | :friends) { return piece.number }
+  }
+
+  none
+}
+
+fn expect_read_by_the_rule(pieces: [Piece]) {
+  text = pieces.map(piece => piece.text).join(" ")
+  count = modeled_count(pieces)
+  var asks = false
+  for at, piece in pieces {
+    if piece is :send | :copies and not is_in_canceled_clause(pieces, at) { asks = count != 0 }
+  }
+
+  expect (text, request_in(text)) == (text, if asks { count else 3 } else { none })
+
+  // It overrules an earlier instruction only if it asks and has a count.
+  expect (text, copies_asked(["Send 2 copies.", text]))
+    == (text, if asks { count else 2 } else { 2 })
+}
+
+test "every sentence of four words or marks is read by the rule" {
+  for a in Piece.all {
+    for b in Piece.all {
+      for c in Piece.all {
+        for d in Piece.all { expect_read_by_the_rule([a, b, c, d]) }
+      }
+    }
+  }
+}
+
+test "a sentence of any clauses is read by the rule" (clauses: List<List<Piece>>) {
+  expect_read_by_the_rule(clauses.flat_map(clause => clause.first_items(6) + [Piece.mark]))
+}
+
 test "a counted word is found up to five words after its number, and no further" {
   noun = each(counted.words().list())
   gap = each(0..=6)
