@@ -7,8 +7,6 @@
   has a count of 1, and overrules an earlier "Send 5 copies".
 - Should shortening be able to cut an instruction's count? Here it can, so "Pass this on, and make
   5 copies" may become "Pass this on", for which a reader sends 3.
-- Should canceling stop at a comma or a full stop? Here it doesn't, so "Don't delay, send 5 copies"
-  doesn't ask. Nor does "Send no money. Make 5 copies", if it's typed as one sentence.
 - Should "1,000" be one number? Here it's two, so "Send 1,000 copies" has a count of 0, and doesn't
   ask.
 - Should a letter that's been put aside be recoverable? Here `new`, `sample` and `revise` replace the
@@ -27,6 +25,8 @@
 8. A reader weighs the work of the count that this rule gives, whatever words stand between the
    number and its counted word.
 9. Nobody posts a blank page.
+10. No word cancels an asking word in another clause, and nobody obeys a number in a canceled
+    clause.
 
 ## Other rules
 - A reader's choice has no dice in it. It follows from the text, who they are and their own past.

@@ -41,9 +41,14 @@ Boasts that you type elsewhere, in another blank or a sentence of your own, aren
 ## How readers count copies
 Readers can't understand all English. This rule is the limit of what they make of an instruction.
 
-In a sentence that asks, the count is the first number that has a counted word among the five words
-after it, with no other number, asking word or word of time between the two. The last instruction
-with a count wins. With no count, a reader sends 3.
+- A sentence's clauses are divided by any of these marks: `. , ; : ! ? … —`
+- A clause is canceled if its first asking word is: by not, never, no or n't in the two words before
+  it, or by no or nothing right after it, looking only inside that clause.
+- A sentence asks if some clause has an asking word and isn't canceled.
+- Its count is the first number that has a counted word among the five words after it, with no other
+  number, asking word or word of time between the two. That's read across the whole sentence, but a
+  number in a canceled clause is never the count.
+- The last instruction with a count wins. With no count, a reader sends 3.
 
 | Kind | Words |
 |-|-|
@@ -52,13 +57,13 @@ with a count wins. With no count, a reader sends 3.
 | Words of time | minute, hour, day, week, month, year, and their plurals |
 | Numbers | any run of digits, zero to twenty, dozen, thirty, forty, fifty, hundred, thousand |
 
-A sentence asks if it has an asking word, unless its first one is canceled: by not, never, no or n't
-in the two words before it, or by no or nothing right after it. A sentence whose count is 0 doesn't
-ask either. Capitals don't matter, and punctuation splits words, so "twenty-five" is two numbers,
-and so is "1,000". Each numbered item of a letter is one sentence, even with full stops inside.
+A sentence whose count is 0 doesn't ask. Capitals don't matter, and punctuation splits words, so
+"twenty-five" is two numbers, and so is "1,000". Each numbered item of a letter is one sentence,
+even with full stops inside.
 
 So "Send this to 5 of your friends" asks for 5, and "Make 7 handwritten copies" for 7. "Send this
-within 6 days to your friends" has no count.
+within 6 days to your friends" has no count. "Don't delay, send 5 copies" asks for 5, and "Pass this
+on; never send it to 7 people" has no count. "Do not copy, send or share this" does ask.
 
 ## What's proved
 These hold in every town, whatever you type, unless the game has crashed. That it doesn't crash is

@@ -59,6 +59,11 @@ const counted_words =
 const time_words =
   word_list("minute minutes hour hours day days week weeks month months year years")
 
+const clause_marks = ".,;:!?…—"
+
+// A word of a sentence, and whether the clause that it stands in is canceled.
+data Word { text: Text, is_canceled: Bool }
+
 pub fn judge(reader: Reader, wording: [Text]) -> Verdict {
   // Nobody passes a letter on unless their own copy asks them to, or sends more than it asks for.
   claim if result is :passes(copies, _) {
@@ -212,43 +217,64 @@ fn copies_asked(wording: [Text]) -> Int? {
   claim every at, text in wording {
     if gives_count(text)
         and every later in at + 1..wording.size { not gives_count(wording[later]) } {
-      result == count_in(plain_words(text))
+      result == count_in(words_of(text))
     }
   }
 
   claim if every text in wording { not gives_count(text) } { result is none or result == 3 }
 
   requests = wording.filter(text => request_in(text) is not none)
-  numbered = requests.last_where(text => count_in(plain_words(text)) is not none)
+  numbered = requests.last_where(text => count_in(words_of(text)) is not none)
   request_in(try (numbered else requests.last()))
 }
 
 spec fn gives_count(text: Text) -> Bool {
-  request_in(text) is not none and count_in(plain_words(text)) is not none
+  request_in(text) is not none and count_in(words_of(text)) is not none
 }
 
 // How many copies a sentence asks for, or none if it isn't an instruction to pass the letter on.
 pub fn request_in(text: Str) -> Int? {
-  words = plain_words(text)
-  verb = try words.find_where(word => asking_words.has(word))
-  if mentions(words[..verb].last_items(2), "not never no") { return none }
-  if mentions(words[verb + 1..].first_items(1), "no nothing") { return none }
+  words = words_of(text)
+  if not words.any(word => asking_words.has(word.text) and not word.is_canceled) { return none }
   copies = count_in(words) else customary_copies
   if copies > 0 { copies } else { none }
 }
 
+// A canceled clause's words keep their places, since a count is read across the whole sentence.
+fn words_of(text: Str) -> List<Word> {
+  var words = List<Word>()
+  for clause in clauses_of(text) {
+    is_canceled = cancels_itself(clause)
+    words.append(clause.map(word => Word { text: word, is_canceled }))
+  }
+
+  words
+}
+
+fn clauses_of(text: Str) -> List<List<Text>> {
+  unicode.split_where(text, char => clause_marks.chars.has(char)).map(clause => plain_words(clause))
+}
+
+fn cancels_itself(clause: [Text]) -> Bool {
+  verb = clause.find_where(word => asking_words.has(word)) else return false
+  mentions(clause[..verb].last_items(2), "not never no")
+    or mentions(clause[verb + 1..].first_items(1), "no nothing")
+}
+
 // The first number in a sentence that counts copies, or the people to send them to.
-fn count_in(words: [Text]) -> Int? {
+fn count_in(words: [Word]) -> Int? {
   claim (result is none) == every at in 0..words.size { not is_count(words, at) }
   claim every at, word in words {
     if is_count(words, at) and every earlier in 0..at { not is_count(words, earlier) } {
-      result == number_of(word)
+      result == number_of(word.text)
     }
   }
 
   for at, word in words {
-    number = number_of(word) else continue
-    for next in words[at + 1..].first_items(5) {
+    if word.is_canceled { continue }
+    number = number_of(word.text) else continue
+    for later in words[at + 1..].first_items(5) {
+      next = later.text
       if counted_words.has(next) { return number }
       if number_of(next) is not none or asking_words.has(next) or time_words.has(next) { break }
     }
@@ -258,14 +284,15 @@ fn count_in(words: [Text]) -> Int? {
 }
 
 // The rule for a count, as README.md gives it.
-spec fn is_count(words: [Text], at: Int) -> Bool {
+spec fn is_count(words: [Word], at: Int) -> Bool {
   0 <= at < words.size
-    and number_of(words[at]) is not none
+    and not words[at].is_canceled
+    and number_of(words[at].text) is not none
     and any end in at + 1..min(at + 6, words.size) {
-      counted_words.has(words[end]) and every between in at + 1..end {
-        number_of(words[between]) is none
-          and not asking_words.has(words[between])
-          and not time_words.has(words[between])
+      counted_words.has(words[end].text) and every between in at + 1..end {
+        number_of(words[between].text) is none
+          and not asking_words.has(words[between].text)
+          and not time_words.has(words[between].text)
       }
     }
 }

@@ -103,7 +103,7 @@ test "punctuation splits words, and numbers too" {
   expect request_in("Send 1,000 copies.") is none
 }
 
-test "a sentence is canceled from two words before its first asking word, or one after" {
+test "a clause is canceled from two words before its first asking word, or one after" {
   gap = each(0..=3)
   dears = "dear ".repeat(gap)
   expect (request_in("{each("Not", "Never", "No", "Don't", "Don’t")} {dears}send it.") is none)
@@ -111,12 +111,14 @@ test "a sentence is canceled from two words before its first asking word, or one
   expect (request_in("Send {dears}{each("no", "nothing")} more.") is none) == (gap == 0)
 }
 
-// What may come before an asking word. `words` has an x for each of its words that cancels, and a
-// dash for each that doesn't.
+// What may come before an asking word. `words` has an x for each of its words that cancels, a dash
+// for each that doesn't, and a comma where a clause ends.
 table Opening | text: Str     | words: Str {
   plain_not   | "NOT"         | "x"
-  never_ever  | "never, ever" | "x-"
-  plain_no    | "No!"         | "x"
+  never_ever  | "never ever"  | "x-"
+  plain_no    | "No"          | "x"
+  paused      | "never, ever" | "x,-"
+  exclaimed   | "No!"         | "x,"
   typed       | "don't"       | "-x"
   capitals    | "WON'T"       | "-x"
   curly       | "can’t"       | "-x"
@@ -126,7 +128,8 @@ table Opening | text: Str     | words: Str {
   acute       | "don´t"       | "-x"
   quoted      | "'shan't'"    | "-x"
   doubled     | "needn't've"  | "-x-"
-  initial     | "T."          | "-"
+  initial     | "T"           | "-"
+  stopped     | "T."          | "-,"
   shirt       | "T-shirts"    | "--"
   archaic     | "'t"          | "-"
   possessive  | "Ben's"       | "--"
@@ -135,23 +138,30 @@ table Opening | text: Str     | words: Str {
   nothing     | "nothing"     | "-"
 }
 
-test "only not, never, no and n't cancel, and only from the two words before" {
+test "only not, never, no and n't cancel, and only from the two words before in the clause" {
   (first, second) = (each(Opening.all), each(Opening.all))
-  is_canceled = "{first.words}{second.words}".last_bytes(2).has('x')
+  before = "{first.words}{second.words}"
+  is_canceled = (before.cut_last(',').1 else before).last_bytes(2).has('x')
   expect request_in("{first.text} {second.text} send 5 copies.")
     == if is_canceled { none } else { 5 }
 }
 
-test "only the first asking word can be canceled" {
-  expect request_in("Send 5 copies, and do not post them late.") == 5
-  expect request_in("Do not mail this, but send 5 copies.") is none
+test "only a clause's first asking word can be canceled" {
+  expect request_in("Send 5 copies{each(",", "")} and do not post them late.") == 5
+  expect request_in("Do not mail this but send 5 copies.") is none
+  expect request_in("Do not mail this, but send 5 copies.") == 5
+  expect request_in("Do not copy, send or share this.") == 3
 }
 
-const clause_marks = ". , ; : ! ? … —"
+test "a canceled clause's words still stand between a number and its counted word" {
+  expect request_in("Send 7, but no copies.") == 7
+  expect request_in("Send 7, not 9 copies.") == 3
+  expect request_in("Send 7; never send to friends.") == 3
+}
 
 test "each of the eight marks ends a clause, and no other does" {
   space = each("", " ")
-  for mark in clause_marks.words() {
+  for mark in ". , ; : ! ? … —".words() {
     expect request_in("Never{mark}{space}send 5 copies.") == 5
     expect request_in("Send{mark}{space}no fewer than 5 copies.") == 5
     expect request_in("Pass it on{mark}{space}don't send 9 copies.") == 3
