@@ -469,3 +469,27 @@ test "`revise` takes the copy that's open, and not the latest" {
   _ = game.play("revise")
   expect game.desk.parent == game.world.mailbox[1]
 }
+
+const gold_promise = "add promise Gold will come today, I swear by heaven"
+const gold_draft = "Your letter, in 8 words: 1. Gold will come today, I swear by heaven."
+const geese_warning = "add warning Beware of geese"
+const geese_draft = "Your letter, in 3 words: 1. Beware of geese."
+
+test "`back` brings back the draft that `new` replaced, and never a blank page" {
+  var game = Game.new(7)
+  expect game.play("{gold_promise}|new|new")
+    == "Your page is blank. Type `forms` to see what you can add."
+  expect game.play("back") == gold_draft
+  expect game.play("back") == "No draft has been put aside."
+  expect game.play("new|{geese_warning}|back") == gold_draft
+  expect game.play("back") == geese_draft
+}
+
+test "`back` brings back the draft that `revise` replaced, even with mail in view" {
+  var game = Game.new(7)
+  expect game.play("back") == "No draft has been put aside."
+  shown = game.play("sample|send|wait|{geese_warning}")
+  expect game.play("read|revise|read|back") == shown
+  expect game.play("history")
+    == "It passed through these hands: You. Unsent You wrote it. + Beware of geese."
+}
