@@ -406,11 +406,14 @@ fn game_at(start: Start) -> Game {
   game
 }
 
-// Dice can't be compared, so this looks at what they do next.
 fn Game.expect_same_as(self, other: Game) {
   expect @desk == other.desk and @open_mail == other.open_mail and @is_over == other.is_over
   expect @notebook == other.notebook
+  @expect_same_world_as(other)
+}
 
+// Dice can't be compared, so this looks at what they do next.
+fn Game.expect_same_world_as(self, other: Game) {
   var ours = copy @world, theirs = copy other.world
   expect ours.day == theirs.day and ours.archive == theirs.archive
   expect ours.sent == theirs.sent and ours.mailbox == theirs.mailbox
@@ -492,4 +495,53 @@ test "`back` brings back the draft that `revise` replaced, even with mail in vie
   expect game.play("read|revise|read|back") == shown
   expect game.play("history")
     == "It passed through these hands: You. Unsent You wrote it. + Beware of geese."
+}
+
+// A draft, and all that the player can ask about it.
+data Seen { parent: CopyId?, sentences: List<sentence.Sentence>, shown: Text, told: List<Text> }
+
+fn Game.draft_as_seen(self) -> Seen {
+  var game = copy self
+  shown = game.play("draft")
+  told = List.filled_by(@desk.draft.size, at => game.play("who {at + 1}")) + [game.play("history")]
+  Seen { parent: @desk.parent, sentences: @desk.draft, shown, told }
+}
+
+table Errand  | line: Str         | replaces_draft: Bool {
+  new         | "new"             | true
+  sample      | "sample"          | true
+  revise      | "revise"          | true
+  revise_mail | "revise 1"        | true
+  refused     | "revise 999"      | false
+  back        | "back"            | false
+  add         | "add charm Hurry" | false
+  abandon     | "add p1|cancel"   | false
+  reword      | "edit 1 Be quick" | false
+  cut         | "cut 1"           | false
+  move        | "move 2 1"        | false
+  send        | "send"            | false
+  wait        | "wait 3"          | false
+  read        | "read"            | false
+  look        | "draft"           | false
+}
+
+type Errands = List<Errand> where it.size <= 15
+
+test "the last draft that was replaced comes back as it was left, whatever came between" (
+  errands: Errands,
+) {
+  var game = game_at(:with_mail), aside: Seen? = none
+  for errand in errands {
+    left = game.draft_as_seen()
+    _ = game.play(errand.line)
+    if errand.replaces_draft or (errand is :back and aside.take() is not none) {
+      if not left.sentences.is_empty() { aside = left }
+    }
+
+    var later = copy game
+    expect later.play("back") == (aside?.shown else "No draft has been put aside.")
+    expect later.draft_as_seen() == (aside else game.draft_as_seen())
+    expect later.open_mail == if aside is none { game.open_mail } else { none }
+    later.expect_same_world_as(game)
+  }
 }
