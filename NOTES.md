@@ -9,8 +9,6 @@
   5 copies" may become "Pass this on", for which a reader sends 3.
 - Should "1,000" be one number? Here it's two, so "Send 1,000 copies" has a count of 0, and doesn't
   ask.
-- Should a letter that's been put aside be recoverable? Here `new`, `sample` and `revise` replace the
-  draft at once, and no command brings back an unsent draft, or an earlier letter as it was sent.
 
 ## Rules that must always hold
 1. Every difference between a copy and its parent is credited to the one person who copied it, and
@@ -27,6 +25,9 @@
 9. Nobody posts a blank page.
 10. No word cancels an asking word in another clause, and nobody obeys a number in a canceled
     clause.
+11. A draft comes back just as I left it: its sentences, the letter that it descends from, and all
+    that `who` and `history` say of it.
+12. Going back to a draft changes nothing in the town, or in any posted copy.
 
 ## Other rules
 - A reader's choice has no dice in it. It follows from the text, who they are and their own past.
@@ -50,5 +51,6 @@
 - A sentence gets a full stop, unless it ends in a mark of its own, inside any quotes or brackets.
 - Nothing is saved between runs.
 - `wait` stops early for mail, for the player's own luck, or when the last copy is dropped.
-- `new`, `sample` and `revise` replace the draft without asking.
+- A draft is put aside even if it has just been sent. One whose sentences were all cut is blank.
+- `send` leaves the draft that was put aside where it is.
 - While a blank is being asked for, every line but `cancel` and `quit` is its answer.

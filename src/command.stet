@@ -11,6 +11,7 @@ pub table Command | arguments: Str | purpose: Str {
   cut             | "N"            | "take sentence N out"
   move            | "N TO"         | "put sentence N somewhere else"
   draft           | ""             | "look at your letter"
+  back            | ""             | "take up the draft that `new`, `sample` or `revise` put aside"
   send            | "[NAME, ...]"  | "post it to eight people, or to those you name"
   wait            | "[DAYS]"       | "let time pass, until there's news for you"
   mailbox         | ""             | "list the copies that have come back"

@@ -20,6 +20,7 @@ pub type Game {
   seed: Int,
   world: World,
   desk: Desk,
+  aside: Desk? = none,  // The draft that `back` takes up.
   notebook: Notebook = Notebook.new(),
   open_mail: CopyId? = none,  // What the player is looking at, if it isn't the draft.
   pub readonly is_over: Bool = false,
@@ -91,6 +92,7 @@ fn Game.run(edit self, verb: Command, rest: Str, edit page: Page) {
     :cut => @cut(rest, edit page)
     :move => @move(rest, edit page)
     :draft => @show_draft(edit page)
+    :back => @go_back(edit page)
     :send => @send(rest, edit page)
     :wait => @wait(rest, edit page)
     :mailbox => @list_mail(edit page)

@@ -373,6 +373,7 @@ table Move    | line: Str {
   history     | "history"
   revise      | "revise"
   look        | "draft"
+  back        | "back"
   testify     | "add t3"
   add         | "add charm Send 2 copies, and be quick"
   refill      | "edit 1"
@@ -408,7 +409,7 @@ fn game_at(start: Start) -> Game {
 
 fn Game.expect_same_as(self, other: Game) {
   expect @desk == other.desk and @open_mail == other.open_mail and @is_over == other.is_over
-  expect @notebook == other.notebook
+  expect @aside == other.aside and @notebook == other.notebook
   @expect_same_world_as(other)
 }
 

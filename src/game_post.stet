@@ -146,7 +146,6 @@ fn Game.mail_numbered(self, typed: Str) -> CopyId {
 
 fn Game.revise(edit self, typed: Str, edit page: Page) {
   id = if typed.is_empty() and @open_mail is some(open) { open } else { @mail_numbered(typed) }
-  @desk = Desk.new(@world.archive, id)
-  @show_draft(edit page)
+  @take_up(Desk.new(@world.archive, id), edit page)
   @warn_of_weariness(edit page)
 }

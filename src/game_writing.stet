@@ -13,9 +13,20 @@ fn Game.show_draft(edit self, edit page: Page) {
   for at, text in texts { page.numbered(at, text) }
 }
 
-fn Game.start_blank(edit self, edit page: Page) {
-  @desk = Desk.new(@world.archive, none)
+// Shows another draft in place of this one, which is put aside unless it's blank.
+fn Game.take_up(edit self, take desk: Desk, edit page: Page) {
+  replaced = replace(edit @desk, desk)
+  if not replaced.draft.is_empty() { @aside = replaced }
   @show_draft(edit page)
+}
+
+fn Game.go_back(edit self, edit page: Page) {
+  desk = @aside.take() else fail Refusal { message: "No draft has been put aside." }
+  @take_up(desk, edit page)
+}
+
+fn Game.start_blank(edit self, edit page: Page) {
+  @take_up(Desk.new(@world.archive, none), edit page)
 }
 
 fn Game.start_sample(edit self, edit page: Page) {
@@ -27,8 +38,7 @@ fn Game.start_sample(edit self, edit page: Page) {
     while desk.is_asking() { desk.answer("", @world.player_diary) }
   }
 
-  @desk = desk
-  @show_draft(edit page)
+  @take_up(desk, edit page)
   page.say("You can `add`, `edit`, `cut` or `move` sentences, and then `send` it.")
 }
 
