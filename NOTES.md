@@ -27,7 +27,7 @@
     clause.
 11. A draft comes back just as I left it: its sentences, the letter that it descends from, and all
     that `who` and `history` say of it.
-12. Going back to a draft changes nothing in the town, or in any posted copy.
+12. Going back to a draft or a sent letter changes nothing in the town, or in any posted copy.
 
 ## Other rules
 - A reader's choice has no dice in it. It follows from the text, who they are and their own past.

@@ -25,14 +25,16 @@ Then `who 4` tells you that Enoch Larkin ran out of patience, and shortened it.
 
 | To | Type |
 |-|-|
-| Write | `sample`, `new`, `forms`, `add p1`, `add warning Beware of geese`, `edit 1`, `cut 2`, `move 3 1`, `draft`, `back` |
+| Write | `sample`, `new`, `forms`, `add p1`, `add warning Beware of geese`, `edit 1`, `cut 2`, `move 3 1`, `draft` |
+| Go back to a draft, or a letter that you sent | `back`, `revise letter 1` |
 | Post | `send`, `send Ada, Hugo`, `wait`, `wait 10` |
 | Study what comes back | `mailbox`, `read`, `who 1`, `history`, `notebook`, `revise` |
 | Ask around | `news`, `town`, `visit Ada` |
 | Get help, or stop | `help`, `quit` |
 
 `new`, `sample` and `revise` put your draft aside, in place of any that was there. `back` takes it
-up again, and puts aside the one that you had. A blank page is never put aside.
+up again, and puts aside the one that you had. A blank page is never put aside. `revise letter 1`
+makes your letter 1, as you sent it, your draft, and the revision keeps that letter's history.
 
 Readers notice particular words, including yours: of money, love, health, home and harvest, of
 saints and curses, and their friends' first names. Put the best part first, and don't ask for too

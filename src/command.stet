@@ -18,7 +18,7 @@ pub table Command | arguments: Str | purpose: Str {
   read            | "[N]"          | "open one of them"
   who             | "N"            | "ask who changed sentence N of the letter in view"
   history         | ""             | "see every change to it, including what was lost"
-  revise          | "[N]"          | "make one your draft, in place of the one you have"
+  revise          | "[N]"          | "make one your draft, or with `revise letter N`, a letter that you sent"
   notebook        | ""             | "see the kinds of change that you've collected"
   news            | ""             | "hear how far your letters have spread, and why not further"
   town            | ""             | "list the townspeople"

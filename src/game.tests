@@ -171,7 +171,8 @@ test "the player is told when the town is tired" {
   var game = Game.new(1)
   expect not game.play("sample|send").contains("weary")
   while game.world.day < 20 { _ = game.play("wait 1") }
-  expect game.play(each("send", "revise")).contains("people are weary of copying")
+  expect game.play(each("send", "revise", "revise letter 1"))
+    .contains("people are weary of copying")
 }
 
 test "the player's own changes are credited to the player, sent or not" {
@@ -363,6 +364,8 @@ table Word    | text: Str {
   neighbor    | "Ada"
   comma       | ","
   cancel      | "cancel"
+  letter      | "letter"
+  sent_letter | "letter 1"
 }
 
 // Lines that the game usually accepts, so that a random game gets somewhere.
@@ -498,6 +501,54 @@ test "`back` brings back the draft that `revise` replaced, even with mail in vie
     == "It passed through these hands: You. Unsent You wrote it. + Beware of geese."
 }
 
+test "`revise letter` makes a sent letter the draft, and puts the other aside" {
+  var game = Game.new(7)
+  expect game.play("revise letter 1") == "There's no letter yet."
+  _ = game.play("{gold_promise}|add instruction Send 5 copies|send Ada|new|{geese_warning}")
+  expect game.play("revise letter 2") == "Which letter? Give a number from 1 to 1."
+  expect game.play("revise letter 1")
+    == "Your letter, in 11 words: 1. Gold will come today, I swear by heaven. 2. Send 5 copies."
+  expect game.play("who 2") == "Day 1 You wrote it. + Send 5 copies."
+  expect game.play("back") == geese_draft
+  expect game.play("wait 4")
+    == [
+      "Day 5 Ada Tibbs sent 5 copies: it spoke of the very thing they hope for.",
+      "Day 5 Nothing for you today.",
+    ].join(" ")
+}
+
+test "`revise letter` needs the number of a sent letter, even with mail in view" {
+  var game = game_at(:with_mail)
+  line = "revise letter {each("", "0", "3", "-1", "one", "1 2", "99999999999999999999")}"
+  expect game.play("send|read|{line}") == "Which letter? Give a number from 1 to 2."
+  expect Game.new(1).play(line) == "There's no letter yet."
+}
+
+test "each sent letter comes back as it was sent, with its history, and the town is untouched" {
+  var game = game_at(:with_mail)
+  first = game.draft_as_seen()
+  _ = game.play("revise|cut 1|send")
+  second = game.draft_as_seen()
+  _ = game.play("edit 1 Be quick|wait 1|read")
+
+  before = game
+  for (line, sent) in [("revise letter 1", first), ("REVISE  Letter 2", second)] {
+    expect game.play(line).starts_with(sent.shown)
+    expect game.open_mail is none and game.draft_as_seen() == sent
+    game.expect_same_world_as(before)
+  }
+
+  _ = game.play("revise letter 1|cut 1|send")
+  expect game.world.archive.copies[game.world.sent[2]].parent == game.world.sent[0]
+  expect game.play("history").starts_with("It passed through these hands: You > You. ")
+}
+
+test "`help` lists both ways back" {
+  lines = Game.new(1).respond("help")
+  expect lines.any(line => line.starts_with("  back "))
+  expect lines.any(line => line.contains("`revise letter N`"))
+}
+
 // A draft, and all that the player can ask about it.
 data Seen { parent: CopyId?, sentences: List<sentence.Sentence>, shown: Text, told: List<Text> }
 
@@ -513,7 +564,9 @@ table Errand  | line: Str         | replaces_draft: Bool {
   sample      | "sample"          | true
   revise      | "revise"          | true
   revise_mail | "revise 1"        | true
+  revise_sent | "revise letter 1" | true
   refused     | "revise 999"      | false
+  unnumbered  | "revise letter"   | false
   back        | "back"            | false
   add         | "add charm Hurry" | false
   abandon     | "add p1|cancel"   | false

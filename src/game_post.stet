@@ -145,7 +145,15 @@ fn Game.mail_numbered(self, typed: Str) -> CopyId {
 }
 
 fn Game.revise(edit self, typed: Str, edit page: Page) {
-  id = if typed.is_empty() and @open_mail is some(open) { open } else { @mail_numbered(typed) }
-  @take_up(Desk.new(@world.archive, id), edit page)
+  @take_up(Desk.new(@world.archive, @copy_to_revise(typed)), edit page)
   @warn_of_weariness(edit page)
+}
+
+fn Game.copy_to_revise(self, typed: Str) -> CopyId {
+  (word, number) = first_word(typed)
+  if word.equals_no_case_ascii("letter") {
+    return @world.sent[refusal.position(number, @world.sent.size, "letter")]
+  }
+
+  if typed.is_empty() and @open_mail is some(open) { open } else { @mail_numbered(typed) }
 }
