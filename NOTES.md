@@ -1,15 +1,5 @@
 # Notes
 
-## Open questions
-- Should a count of 0 overrule an earlier instruction? Here a sentence whose count is 0 isn't an
-  instruction, any more than "Send no copies" is, so after "Send 5 copies" a reader still sends 5.
-- Should "copy" be counted where it's a verb? By the rule it is, so "One man forgot to copy this"
-  has a count of 1, and overrules an earlier "Send 5 copies".
-- Should shortening be able to cut an instruction's count? Here it can, so "Pass this on, and make
-  5 copies" may become "Pass this on", for which a reader sends 3.
-- Should "1,000" be one number? Here it's two, so "Send 1,000 copies" has a count of 0, and doesn't
-  ask.
-
 ## Rules that must always hold
 1. Every difference between a copy and its parent is credited to the one person who copied it, and
    nobody is credited with a change that they didn't make.
@@ -45,6 +35,8 @@
   makes its reader keener, and they add a testimonial if they copy it.
 - Copyists never leave out a sentence that asks for copies, or shorten it so that it no longer asks.
   They may shorten or skip a testimonial. A skeptic may strike out any other origin or charm.
+- Shortening may cut an instruction's count, so "Pass this on, and make 5 copies" may become "Pass
+  this on". The change is credited, and the letter still asks.
 - The names and fates in origins and warnings are legend, which anyone may invent or garble.
 - Copies of one of the player's letters come back at least 12 days apart.
 - Old chains keep going when a new letter is sent. A revision keeps its parent's history.

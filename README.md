@@ -62,13 +62,17 @@ Readers can't understand all English. This rule is the limit of what they make o
 | Words of time | minute, hour, day, week, month, year, and their plurals |
 | Numbers | any run of digits, zero to twenty, dozen, thirty, forty, fifty, hundred, thousand |
 
-A sentence whose count is 0 doesn't ask. Capitals don't matter, and punctuation splits words, so
-"twenty-five" is two numbers, and so is "1,000". Each numbered item of a letter is one sentence,
+Capitals don't matter, and punctuation splits words. Each numbered item of a letter is one sentence,
 even with full stops inside.
 
 So "Send this to 5 of your friends" asks for 5, and "Make 7 handwritten copies" for 7. "Send this
 within 6 days to your friends" has no count. "Don't delay, send 5 copies" asks for 5, and "Pass this
 on; never send it to 7 people" has no count. "Do not copy, send or share this" does ask.
+
+The rule has these limits:
+- A sentence whose count is 0 doesn't ask, and overrules nothing.
+- "Copy" is counted even as a verb, so "One man forgot to copy this" asks for 1.
+- "1,000" is two numbers, and so is "twenty-five".
 
 ## What's proved
 These hold in every town, whatever you type, unless the game has crashed. That it doesn't crash is

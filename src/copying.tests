@@ -45,6 +45,13 @@ test "an instruction can still lose an afterthought that it doesn't need" {
   expect wording(copied([hasty], 2, patience: 0).sentences) == ["Send 5 copies."]
 }
 
+test "shortening may cut an instruction's count" {
+  asking = Sentence { ..line(1, ""), phrases: forms.own_words("Pass this on, and make 5 copies") }
+  transcript = copied([asking], 2, patience: 0)
+  expect wording(transcript.sentences) == ["Pass this on."]
+  expect transcript.motives.get(asking.id) == :shortened
+}
+
 test "a skeptic strikes out an origin or a charm, unless it asks for copies" {
   kind = each(sentence.Kind.origin, :charm)
   letter = [Sentence { ..line(1, "bow twice"), kind }, Sentence { ..line(2, "pass it on"), kind }]

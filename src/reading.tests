@@ -66,6 +66,11 @@ test "the last instruction with a number counts" {
   expect judge(reader(:kindly), [gold, "Pass it on."]) == :passes(3, :hope)
 }
 
+test "a count of 0 overrules nothing, and \"copy\" is counted even as a verb" {
+  expect judge(reader(:kindly), [gold, five, "Send 0 copies."]) == :passes(5, :hope)
+  expect judge(reader(:kindly), [gold, five, "One man forgot to copy this."]) == :passes(1, :hope)
+}
+
 // The claims share their lists of words with the code, so these tests spell the words out again.
 const counted = "copy copies friend friends people persons others neighbors neighbours times"
 
