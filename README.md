@@ -102,6 +102,9 @@ only tested.
 - Each envelope is read once, on its day, by the person that it was sent to. They judge the plain
   text of the copy in it, with their own character, friends, luck and last copy.
 - Nobody passes a letter on unless that text asks them to and holds the thing that swayed them.
+- A sentence asks exactly when some clause has an asking word and isn't canceled, unless its count
+  is 0. Whether a clause is canceled depends on its own words alone.
+- Nobody obeys a number in a canceled clause.
 - The count is read from a letter's words by the rule above, and the last instruction with a count
   wins. A reader who passes the letter on chooses to send that many, or 3 if there's no count, or
   one for each friend if that's fewer.
@@ -119,6 +122,14 @@ only tested.
 - Your mail descends from a letter that you sent, through at least four hands since yours.
 - Two returns of one letter are at least 12 days apart. Another letter's returns don't delay them.
 
+**Drafts**
+- `new`, `sample`, `revise` and `back` put aside the draft that they replace, unless it's blank.
+  No other command changes what's aside.
+- `back` takes up the draft that's aside, whenever there is one, just as you left it: its sentences,
+  its unsent changes and the letter that it descends from.
+- `revise letter N` gives you your letter N as you sent it, and the revision descends from it.
+- None of these changes anything in the town, or in any posted copy.
+
 **Refusals**
 - A refused line changes nothing in the game.
 
@@ -129,14 +140,16 @@ only tested.
   that they print with a plain model, in random towns. The other commands' output has examples.
 - That each change is given the right motive, that copyists trim just what they chose to, and that
   retyping a sentence's own words isn't counted as a change.
-- That a sentence is split into the right words, that the lists of words are those above, and which
-  sentences ask. The proofs about the count take these as given.
+- That a sentence is split into the right clauses and words, in order, that the lists of words are
+  those above, and which words cancel a clause. The proofs about asking and the count take these as
+  given. Tests compare the whole rule with a plain model.
+- That `who` and `history` say the same of a draft after `back` as they did before.
 - Which words sway a reader, and how much, how much work a count below 100 is, and what their
   patience and their last copy hide.
 - That only the testimonial forms have a blank for luck, and that `edit` refuses any testimonial.
 - That letters bring no luck, that a copyist's envelopes go to different friends, and that chains
   do spread and come back.
-- That no line crashes the game. Tests type random lines, and every command with a dozen arguments,
+- That no line crashes the game. Tests type random lines, and every command with 14 arguments,
   while writing, answering, studying a return and revising one.
 
 ## What's checked at run time

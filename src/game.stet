@@ -26,6 +26,12 @@ pub type Game {
   pub readonly is_over: Bool = false,
 }
   claim @desk.is_set_from(@world.archive.copies) and @desk.is_true_to(@world.player_diary)
+  claim if @aside is some(aside) {
+    aside.is_set_from(@world.archive.copies)
+      and aside.is_true_to(@world.player_diary)
+      and not aside.draft.is_empty()
+      and not aside.is_asking()
+  }
 
   // Nothing that the player types changes a copy that has been posted.
   claim every method {
@@ -65,6 +71,9 @@ fn Game.act(edit self, line: Str, edit page: Page) {
   // A refused line changes nothing: not the draft, the town, the dice or what's in view.
   claim if fails { identical(self, old self) }
 
+  // Filling in a blank leaves the draft that's aside alone.
+  claim if old @desk.is_asking() { identical(@aside, old @aside) }
+
   if @desk.is_asking() {
     if line.equals_no_case_ascii("quit") { @quit(edit page) } else { @answer(line, edit page) }
   } else if not line.is_empty() {
@@ -77,6 +86,29 @@ fn Game.run(edit self, verb: Command, rest: Str, edit page: Page) {
   proved require not @desk.is_asking()
 
   claim if fails { identical(self, old self) }
+
+  // A draft that's replaced is put aside whole, unless it's blank. Nothing else disturbs one there.
+  claim if succeeds
+      and verb is :new | :sample | :revise | :back
+      and not (old @desk.draft).is_empty() {
+    identical(@aside, some(old @desk))
+  } else if succeeds and verb is :back {
+    @aside is none
+  } else {
+    identical(@aside, old @aside)
+  }
+
+  // `back` takes up just what was put aside, whenever there is something.
+  claim if verb is :back {
+    if old @aside is some(aside) {
+      succeeds and identical(@desk, aside) and @open_mail is none
+    } else {
+      fails
+    }
+  }
+
+  // Going back changes nothing in the town, or in any posted copy.
+  claim if verb is :new | :sample | :revise | :back { identical(@world, old @world) }
 
   // The numbers on the screen are the mail's, so they'd pick the wrong sentence of the draft.
   if verb.acts_on_draft() and @open_mail is not none {

@@ -145,6 +145,19 @@ fn Game.mail_numbered(self, typed: Str) -> CopyId {
 }
 
 fn Game.revise(edit self, typed: Str, edit page: Page) {
+  proved require not @desk.is_asking()
+
+  // `letter N` is the player's letter N, as it was sent, and the revision descends from it.
+  claim if first_word(typed).0.equals_no_case_ascii("letter") {
+    if first_word(typed).1.to_int() is some(number) and 1 <= number <= @world.sent.size {
+      succeeds
+        and @desk.parent == @world.sent[number - 1]
+        and @desk.draft == @world.archive.copies[@world.sent[number - 1]].sentences
+    } else {
+      fails
+    }
+  }
+
   @take_up(Desk.new(@world.archive, @copy_to_revise(typed)), edit page)
   @warn_of_weariness(edit page)
 }

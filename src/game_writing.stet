@@ -15,21 +15,30 @@ fn Game.show_draft(edit self, edit page: Page) {
 
 // Shows another draft in place of this one, which is put aside unless it's blank.
 fn Game.take_up(edit self, take desk: Desk, edit page: Page) {
+  proved require not @desk.is_asking()
+  proved require desk.is_set_from(@world.archive.copies) and desk.is_true_to(@world.player_diary)
+
   replaced = replace(edit @desk, desk)
   if not replaced.draft.is_empty() { @aside = replaced }
   @show_draft(edit page)
 }
 
 fn Game.go_back(edit self, edit page: Page) {
+  proved require not @desk.is_asking()
+
   desk = @aside.take() else fail Refusal { message: "No draft has been put aside." }
   @take_up(desk, edit page)
 }
 
 fn Game.start_blank(edit self, edit page: Page) {
+  proved require not @desk.is_asking()
+
   @take_up(Desk.new(@world.archive, none), edit page)
 }
 
 fn Game.start_sample(edit self, edit page: Page) {
+  proved require not @desk.is_asking()
+
   claim if fails { identical(self, old self) }
 
   var desk = Desk.new(@world.archive, none)

@@ -75,6 +75,15 @@ pub fn judge(reader: Reader, wording: [Text]) -> Verdict {
     copies_asked(wording) is some(asked) and copies == min(asked, reader.person.friends.size)
   }
 
+  // Nobody obeys a number in a canceled clause.
+  claim if result is :passes(copies, _) and copies != min(3, reader.person.friends.size) {
+    any text in wording {
+      any number: Int {
+        has_live_number(text, number) and copies == min(number, reader.person.friends.size)
+      }
+    }
+  }
+
   // That count is the work that they weigh against the letter's appeal.
   claim if not reader.is_weary and copies_asked(wording) is some(asked) {
     (result is :passes(_, _))
@@ -234,14 +243,44 @@ spec fn gives_count(text: Text) -> Bool {
 
 // How many copies a sentence asks for, or none if it isn't an instruction to pass the letter on.
 pub fn request_in(text: Str) -> Int? {
+  // One clause is enough to ask, and no word in another can cancel it.
+  claim (result is not none)
+    == (count_in(words_of(text)) != 0 and any clause in clauses_of(text) { asks(clause) })
+
+  claim if result is some(copies) { copies == 3 or has_live_number(text, copies) }
+
   words = words_of(text)
   if not words.any(word => asking_words.has(word.text) and not word.is_canceled) { return none }
   copies = count_in(words) else customary_copies
   if copies > 0 { copies } else { none }
 }
 
+spec fn asks(clause: [Text]) -> Bool {
+  not cancels_itself(clause) and any word in clause { asking_words.has(word) }
+}
+
+// The number stands in a clause that isn't canceled.
+spec fn has_live_number(text: Str, number: Int) -> Bool {
+  any clause in clauses_of(text) {
+    not cancels_itself(clause) and any word in clause { number_of(word) == number }
+  }
+}
+
 // A canceled clause's words keep their places, since a count is read across the whole sentence.
 fn words_of(text: Str) -> List<Word> {
+  // Each word is marked by its own clause, and by no other.
+  claim every clause in clauses_of(text) {
+    every word in clause {
+      result.has(Word { text: word, is_canceled: cancels_itself(clause) })
+    }
+  }
+
+  claim every word in result {
+    any clause in clauses_of(text) {
+      clause.has(word.text) and word.is_canceled == cancels_itself(clause)
+    }
+  }
+
   var words = List<Word>()
   for clause in clauses_of(text) {
     is_canceled = cancels_itself(clause)
