@@ -104,7 +104,7 @@ only tested.
 - Nobody passes a letter on unless that text asks them to and holds the thing that swayed them.
 - A sentence asks exactly when some clause has an asking word and isn't canceled, unless its count
   is 0. Whether a clause is canceled depends on its own words alone.
-- Nobody obeys a number in a canceled clause.
+- Nobody takes their count from a number in a canceled clause.
 - The count is read from a letter's words by the rule above, and the last instruction with a count
   wins. A reader who passes the letter on chooses to send that many, or 3 if there's no count, or
   one for each friend if that's fewer.
