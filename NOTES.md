@@ -18,6 +18,10 @@
 11. A draft comes back just as I left it: its sentences, the letter that it descends from, and all
     that `who` and `history` say of it.
 12. Going back to a draft or a sent letter changes nothing in the town, or in any posted copy.
+13. `compare` leaves out no difference, and credits each to just the people who made it.
+14. A variant is exactly what its lender posted, and the family tree shows only true descent.
+15. Collecting changes nothing in the town, so the same mail comes on the same days. `family` and
+    `compare` change nothing, not even what's in view.
 
 ## Other rules
 - A reader's choice has no dice in it. It follows from the text, who they are and their own past.
@@ -46,3 +50,9 @@
 - A draft is put aside even if it has just been sent. One whose sentences were all cut is blank.
 - `send` leaves the draft that was put aside where it is.
 - While a blank is being asked for, every line but `cancel` and `quit` is its answer.
+- `read letter 1` is refused as a wrong envelope number. `envelope` or `variant` needs its number.
+- `revise` by itself takes the envelope or variant that's in view, or else the latest envelope.
+- A `collect` that's refused doesn't use up the day's one copy.
+- Sending a draft again makes a revision, so its tree in `family` is "from" the letter before.
+- `compare` with nothing before or after "with" is refused as it is without "with".
+- `compare` doesn't show a sentence that neither copy has, or who changed a pair that's alike again.
