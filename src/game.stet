@@ -14,7 +14,7 @@ import ./sentence { Kind, word_count, wording }
 import ./town { PersonId }
 import ./world { World }
 
-part game_writing, game_post, game_asking
+part game_writing, game_post, game_asking, game_names
 
 pub type Game {
   seed: Int,

@@ -114,7 +114,10 @@ fn Game.name_of(self, hand: Hand) -> Text {
 }
 
 fn Game.read(edit self, typed: Str, edit page: Page) {
-  id = @mail_numbered(typed)
+  @show_copy(@copy_or_latest(typed, [:envelope]), edit page)
+}
+
+fn Game.show_copy(edit self, id: CopyId, edit page: Page) {
   @open_mail = id
   page.say(@postmark(id))
   page.gap()
@@ -138,10 +141,10 @@ fn Game.read(edit self, typed: Str, edit page: Page) {
   @collect_specimens(id, edit page)
 }
 
-// With no number, it's the latest.
-fn Game.mail_numbered(self, typed: Str) -> CopyId {
+// With no name, it's the latest envelope.
+fn Game.copy_or_latest(self, typed: Str, nouns: [Noun]) -> CopyId {
   if typed.is_empty() and @world.mailbox.last() is some(latest) { return latest }
-  @world.mailbox[refusal.position(typed, @world.mailbox.size, "envelope")]
+  @copy_named(typed, nouns)
 }
 
 fn Game.revise(edit self, typed: Str, edit page: Page) {
@@ -163,10 +166,6 @@ fn Game.revise(edit self, typed: Str, edit page: Page) {
 }
 
 fn Game.copy_to_revise(self, typed: Str) -> CopyId {
-  (word, number) = first_word(typed)
-  if word.equals_no_case_ascii("letter") {
-    return @world.sent[refusal.position(number, @world.sent.size, "letter")]
-  }
-
-  if typed.is_empty() and @open_mail is some(open) { open } else { @mail_numbered(typed) }
+  if typed.is_empty() and @open_mail is some(open) { return open }
+  @copy_or_latest(typed, Noun.all)
 }
