@@ -15,10 +15,11 @@ pub table Command | arguments: Str | purpose: Str {
   send            | "[NAME, ...]"  | "post it to eight people, or to those you name"
   wait            | "[DAYS]"       | "let time pass, until there's news for you"
   mailbox         | ""             | "list the copies that have come back"
-  read            | "[N]"          | "open one of them"
+  read            | "[COPY]"       | "open one of them, as in `read 1` or `read envelope 1`, or a variant, as in `read variant 1`"
   who             | "N"            | "ask who changed sentence N of the letter in view"
   history         | ""             | "see every change to it, including what was lost"
-  revise          | "[N]"          | "make one your draft, or with `revise letter N`, a letter that you sent"
+  revise          | "[COPY]"       | "make a copy your draft, as in `revise envelope N`, `revise variant N` or `revise letter N`"
+  collect         | "NAME"         | "borrow the last copy that they wrote, as your next variant, once a day"
   notebook        | ""             | "see the kinds of change that you've collected"
   news            | ""             | "hear how far your letters have spread, and why not further"
   town            | ""             | "list the townspeople"

@@ -14,7 +14,7 @@ import ./sentence { Kind, word_count, wording }
 import ./town { PersonId }
 import ./world { World }
 
-part game_writing, game_post, game_asking, game_names
+part game_writing, game_post, game_asking, game_names, game_fieldwork
 
 pub type Game {
   seed: Int,
@@ -22,7 +22,9 @@ pub type Game {
   desk: Desk,
   aside: Desk? = none,  // The draft that `back` takes up.
   notebook: Notebook = Notebook.new(),
-  open_mail: CopyId? = none,  // What the player is looking at, if it isn't the draft.
+  variants: List<CopyId> = [],  // The copies that townspeople have lent.
+  collected_on: Int? = none,    // The day that the last of those was lent.
+  open_mail: CopyId? = none,    // The envelope or variant in view, if the draft isn't.
   pub readonly is_over: Bool = false,
 }
   claim @desk.is_set_from(@world.archive.copies) and @desk.is_true_to(@world.player_diary)
@@ -132,6 +134,7 @@ fn Game.run(edit self, verb: Command, rest: Str, edit page: Page) {
     :who => @who(rest, edit page)
     :history => @history(edit page)
     :revise => @revise(rest, edit page)
+    :collect => @collect(rest, edit page)
     :notebook => @show_notebook(edit page)
     :news => gossip.news(@world, edit page)
     :town => gossip.directory(@world, edit page)

@@ -367,6 +367,7 @@ table Word    | text: Str {
   letter      | "letter"
   sent_letter | "letter 1"
   envelope    | "envelope 1"
+  variant     | "variant 1"
 }
 
 // Lines that the game usually accepts, so that a random game gets somewhere.
@@ -386,6 +387,7 @@ table Move    | line: Str {
   move        | "move 2 1"
   send        | "send"
   wait        | "wait 2"
+  collect     | "collect Agnes"
 }
 
 type Typed = move(Move) | order(Command, Word) | reply(Word) | noise(Command?, Text)
@@ -398,6 +400,7 @@ table Start | has_mail: Bool | lines: Str {
   studying  | true           | "read"
   revising  | true           | "revise|cut 1"
   answering | true           | "revise|add t2|Hull"
+  borrowing | true           | "collect Hugo"
 }
 
 fn game_at(start: Start) -> Game {
@@ -414,6 +417,7 @@ fn game_at(start: Start) -> Game {
 fn Game.expect_same_as(self, other: Game) {
   expect @desk == other.desk and @open_mail == other.open_mail and @is_over == other.is_over
   expect @aside == other.aside and @notebook == other.notebook
+  expect @variants == other.variants and @collected_on == other.collected_on
   @expect_same_world_as(other)
 }
 
@@ -617,4 +621,103 @@ test "`envelope` needs the number of one, and `read` doesn't take a letter" {
   line = each("read envelope", "read envelope 2", "revise envelope", "read letter 1")
   expect game.play("read|{line}") == "Which envelope? Give a number from 1 to 1."
   expect Game.new(1).play(line) == "There's no envelope yet."
+}
+
+// Like `play`, but keeps the reply's line breaks and indents.
+fn Game.printed(edit self, lines: Str) -> Text {
+  var reply = List<Text>()
+  for line in lines.split('|') { reply = @respond(line) }
+  reply.join("\n")
+}
+
+test "a variant is lent, shown as mail is, and can be read again" {
+  var game = Game.new(7)
+  shown = """
+    Day 2, from Quentin Tibbs: your letter 1, after 1 copyist.
+
+       1. This letter was begun by Captain Alvarez in Venezuela.
+       2. These words have been round the world 9 times, and never once got wet.
+       3. A purse of gold will be yours within 4 days, whether you deserve it or
+          not.
+       4. I myself was cured of hiccups by a passing goose, and you may draw your
+          own conclusions.
+       5. General Walsh, who thought it all a joke, broke the chain and lost
+          everything.
+    ~  6. Pass this letter to 9 friends who look as if they need luck.
+
+    (~ reworded, + new, 0 sentences lost.) Try `who 1`, `history` or `revise`.
+    """
+  expect game.printed("sample|send|wait 2|collect Quentin")
+    == [
+      "Quentin Tibbs lends you variant 1.",
+      shown,
+      "New in your `notebook`: sharpening. That makes 1 of 13.",
+    ].join("\n")
+  expect game.printed("who 6") == """
+    Day 1   You wrote it.
+            + Pass this letter to 7 friends who look as if they need luck.
+    Day 2   Quentin Tibbs improved it in the telling.
+            - Pass this letter to 7 friends who look as if they need luck.
+            + Pass this letter to 9 friends who look as if they need luck.
+    """
+  expect game.play("cut 1") == "Type `revise` to work on this copy, or `draft` to go back to yours."
+  expect game.play("mailbox") == "Your mailbox is empty."
+  expect game.play("read") == "There's no envelope yet."
+
+  expect game.play("wait 1|collect hester gedge").starts_with(
+    "Hester Gedge lends you variant 2. Day 3, from Hester Gedge: your letter 1, after 2 copyists."
+  )
+  expect game.play("history")
+    .starts_with("It passed through these hands: You > Quentin Tibbs > Hester Gedge. Day 2")
+  expect game.play("{each("read", "revise")} variant {each("3", "0", "")}")
+    == "Which variant? Give a number from 1 to 2."
+  expect game.printed("read variant 1") == shown
+}
+
+test "`collect` gives the first refusal that applies, and a refusal doesn't use up the day" {
+  var game = Game.new(7)
+  expect game.play("collect") == "Give a name. `town` lists them."
+  expect game.play("collect Bob") == "Nobody in town is called \"Bob\"."
+  expect game.play("collect Ada") == "Ada Tibbs hasn't copied a letter."
+  expect game.play("{each("read", "revise")} variant 1") == "There's no variant yet."
+
+  expect game.play("sample|send|wait 2|collect Ada|collect Quentin").contains("lends you variant 1")
+  expect game.play("collect Ada") == "Ada Tibbs hasn't copied a letter."
+  expect game.play("collect Quentin") == "You have that copy already, as variant 1."
+  expect game.play("collect Hester") == "You've collected one today. Try `wait 1`."
+  expect game.play("wait|collect Clem") == "You have that copy already, as envelope 1."
+  expect game.play("collect Hester").starts_with("Hester Gedge lends you variant 2.")
+}
+
+test "`revise` takes the variant in view, but `read` alone opens the latest envelope" {
+  var game = Game.new(7)
+  _ = game.play("sample|send|wait|collect Zelda|{each("revise", "read|revise VARIANT 1")}")
+  expect game.desk.parent == game.variants[0]
+  expect game.desk.draft == game.world.archive.sentences_of(game.variants[0])
+  expect game.play("read variant 1|read").starts_with("Day 10, from Clem Quill")
+  expect game.play("draft|revise").starts_with("Your letter")
+  expect game.desk.parent == game.world.mailbox[0]
+}
+
+test "a variant is its lender's last copy, and the same mail comes without it" (seed: Int) {
+  var game = Game.new(seed)
+  _ = game.play("sample|send")
+  var control = copy game
+  while game.world.day < 40 {
+    line = if game.world.day == 25 { "revise letter 1|send|wait 1" } else { "wait 1" }
+    expect game.play(line) == control.play(line)
+
+    // Asks the writer of some earlier copy, who may since have made another.
+    copies = copy game.world.archive.copies
+    hand = copies[game.world.day * 7 % copies.size].copyist
+    last = copies.find_last_where(letter => letter.copyist == hand) else panic("they wrote one")
+    is_new =
+      hand is not :player and not game.variants.has(last) and not game.world.mailbox.has(last)
+    expected = if is_new { game.variants + [last] } else { copy game.variants }
+    _ = game.play("collect {game.name_of(hand)}")
+    expect game.variants == expected
+    if is_new { expect game.open_mail == last }
+  }
+
+  game.expect_same_world_as(control)
 }

@@ -1,4 +1,4 @@
-// The commands that ask who changed what. They're about the open mail, or else the draft.
+// The commands that ask who changed what. They're about the copy in view, or else the draft.
 part of game
 
 fn Game.who(self, typed: Str, edit page: Page) {

@@ -1,13 +1,14 @@
 // What the player calls the copies that they have, as in `envelope 2` or `letter 1`.
 part of game
 
-type Noun = letter | envelope
+type Noun = letter | envelope | variant
 
 // The copies that go by this noun, in the order of their numbers.
 fn Game.copies_called(self, noun: Noun) -> [CopyId] {
   match noun {
     :letter => @world.sent
     :envelope => @world.mailbox
+    :variant => @variants
   }
 }
 
@@ -22,4 +23,13 @@ fn Game.copy_named(self, typed: Str, nouns: [Noun]) -> CopyId {
 fn Game.copy_numbered(self, noun: Noun, typed: Str) -> CopyId {
   copies = @copies_called(noun)
   copies[refusal.position(typed, copies.size, noun.name)]
+}
+
+// A copy has one name at most, since nobody lends one that the player has.
+fn Game.title_of(self, id: CopyId) -> Text? {
+  for noun in Noun.all {
+    if @copies_called(noun).find(id) is some(at) { return "{noun.name} {at + 1}" }
+  }
+
+  none
 }

@@ -103,7 +103,8 @@ fn Game.postmark(self, id: CopyId) -> Text {
   letter = @world.archive.copies[id]
   (source, hands) = @world.archive.source(id)
   number = (@world.sent.find(source) else panic("the player's letters were all sent")) + 1
-  "Day {letter.day}, from {@name_of(letter.copyist)}: your letter {number}, after {hands} copyists."
+  copyists = hands.with_noun("copyist")
+  "Day {letter.day}, from {@name_of(letter.copyist)}: your letter {number}, after {copyists}."
 }
 
 fn Game.name_of(self, hand: Hand) -> Text {
@@ -114,7 +115,7 @@ fn Game.name_of(self, hand: Hand) -> Text {
 }
 
 fn Game.read(edit self, typed: Str, edit page: Page) {
-  @show_copy(@copy_or_latest(typed, [:envelope]), edit page)
+  @show_copy(@copy_or_latest(typed, [:envelope, :variant]), edit page)
 }
 
 fn Game.show_copy(edit self, id: CopyId, edit page: Page) {
