@@ -20,6 +20,7 @@ pub table Command | arguments: Str | purpose: Str {
   history         | ""             | "see every change to it, including what was lost"
   revise          | "[COPY]"       | "make a copy your draft, as in `revise envelope N`, `revise variant N` or `revise letter N`"
   collect         | "NAME"         | "borrow the last copy that they wrote, as your next variant, once a day"
+  family          | ""             | "see how your envelopes and variants descend from your letters"
   notebook        | ""             | "see the kinds of change that you've collected"
   news            | ""             | "hear how far your letters have spread, and why not further"
   town            | ""             | "list the townspeople"

@@ -5,6 +5,7 @@ import ./archive { CopyId, Hand }
 import ./changes { Change }
 import ./command { Command, first_word }
 import ./desk { Desk }
+import ./family
 import ./forms
 import ./gossip
 import ./notebook { Notebook }
@@ -135,6 +136,7 @@ fn Game.run(edit self, verb: Command, rest: Str, edit page: Page) {
     :history => @history(edit page)
     :revise => @revise(rest, edit page)
     :collect => @collect(rest, edit page)
+    :family => @show_family(edit page)
     :notebook => @show_notebook(edit page)
     :news => gossip.news(@world, edit page)
     :town => gossip.directory(@world, edit page)

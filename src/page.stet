@@ -10,6 +10,8 @@ pub fn Page.new() -> Page { Page { lines: [] } }
 
 pub fn Page.say(edit self, text: Str) { @item("", text) }
 
+pub fn Page.unwrapped(edit self, text: Str) { @lines.push(text) }
+
 pub fn Page.gap(edit self) { @lines.push("") }
 
 // Hangs the text beside its label.
