@@ -130,6 +130,23 @@ pub fn Archive.ancestry(self, id: CopyId) -> List<CopyId> {
   line
 }
 
+// A copy counts as its own ancestor, and descent runs through the player's revisions.
+pub fn Archive.last_common_ancestor(self, first: CopyId, second: CopyId) -> CopyId? {
+  require first < @copies.size, second < @copies.size
+
+  // The newer of two copies can't be the other's ancestor.
+  var ours = first, theirs = second
+  while ours != theirs {
+    if ours > theirs {
+      ours = try @copies[ours].parent
+    } else {
+      theirs = try @copies[theirs].parent
+    }
+  }
+
+  ours
+}
+
 // A new sentence can't be taken for one that was lost on the way, and given that one's history.
 pub proof fn ids_are_never_reused(archive: Archive, id: CopyId, sentence: Sentence) {
   require id < archive.copies.size, archive.copies[id].sentences.has(sentence)

@@ -33,3 +33,9 @@ test "hands are counted from the player's last revision" {
   expect family().sources() == [0, 0, 0, 0, 4]
   expect family().next_generation(4) == 4 and family().next_generation(none) == 0
 }
+
+test "a copy counts as its own ancestor, and descent runs through a revision" {
+  (first, second, ancestor) = each((1, 3, 0), (4, 1, 0), (4, 2, 2), (3, 3, 3))
+  expect family().last_common_ancestor(first, second) == ancestor
+  expect family().last_common_ancestor(second, first) == ancestor
+}

@@ -47,8 +47,13 @@ pub fn between(parent: [Sentence], child: [Sentence]) -> List<Change> {
   proof shared_ids_show_swaps(ids_of(parent), ids_of(child))
   proof same_ids_same_letter(parent, child)
   prove not changes.has(:reordered)
-  if shared_ids(parent, child) != shared_ids(child, parent) { changes.push(:reordered) }
+  if differ_in_order(parent, child) { changes.push(:reordered) }
   changes
+}
+
+// Whether the sentences that both letters have stand in different orders.
+pub fn differ_in_order(letter: [Sentence], other: [Sentence]) -> Bool {
+  shared_ids(letter, other) != shared_ids(other, letter)
 }
 
 fn change_to(sentence: Sentence, parent: [Sentence]) -> Change? {
