@@ -21,6 +21,7 @@ pub table Command | arguments: Str | purpose: Str {
   revise          | "[COPY]"       | "make a copy your draft, as in `revise envelope N`, `revise variant N` or `revise letter N`"
   collect         | "NAME"         | "borrow the last copy that they wrote, as your next variant, once a day"
   family          | ""             | "see how your envelopes and variants descend from your letters"
+  compare         | "A with B"     | "see how two copies differ, and who made them differ. Each is `envelope N` (or just N), `variant N` or `letter N`"
   notebook        | ""             | "see the kinds of change that you've collected"
   news            | ""             | "hear how far your letters have spread, and why not further"
   town            | ""             | "list the townspeople"

@@ -4,6 +4,7 @@ import unicode
 import ./archive { CopyId, Hand }
 import ./changes { Change }
 import ./command { Command, first_word }
+import ./comparison { Side }
 import ./desk { Desk }
 import ./family
 import ./forms
@@ -137,6 +138,7 @@ fn Game.run(edit self, verb: Command, rest: Str, edit page: Page) {
     :revise => @revise(rest, edit page)
     :collect => @collect(rest, edit page)
     :family => @show_family(edit page)
+    :compare => @compare(rest, edit page)
     :notebook => @show_notebook(edit page)
     :news => gossip.news(@world, edit page)
     :town => gossip.directory(@world, edit page)

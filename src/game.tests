@@ -368,6 +368,7 @@ table Word    | text: Str {
   sent_letter | "letter 1"
   envelope    | "envelope 1"
   variant     | "variant 1"
+  two_copies  | "1 with letter 1"
 }
 
 // Lines that the game usually accepts, so that a random game gets somewhere.
@@ -388,6 +389,7 @@ table Move    | line: Str {
   send        | "send"
   wait        | "wait 2"
   collect     | "collect Agnes"
+  compare     | "compare variant 1 with 1"
 }
 
 type Typed = move(Move) | order(Command, Word) | reply(Word) | noise(Command?, Text)
@@ -881,4 +883,184 @@ test "a row is never wrapped, however deep it stands" {
   }
 
   expect game.printed("family") == game.plain_family()
+}
+
+test "`compare` needs two copies that the player has" {
+  var game = Game.new(7)
+  expect game.play("compare {each("1 2", "", "with", "1 with", "with 1", "1 without 2")}")
+    == "Name two copies, as in `compare 1 with variant 2`."
+  expect game.play("compare 1 with letter 1") == "There's no envelope yet."
+  expect game.play("sample|send|compare letter 1 with letter 2")
+    == "Which letter? Give a number from 1 to 1."
+  expect game.play("compare letter 1 with variant 1") == "There's no variant yet."
+  expect game.printed("compare letter 1 WITH Letter 1")
+    == "Last common ancestor: letter 1.\nSentences alike: 6."
+  expect game.play("wait|compare 1 with envelope") == "Which envelope? Give a number from 1 to 1."
+}
+
+test "a variant is compared with the letter that it came from" {
+  var game = Game.new(7)
+  _ = game.play("sample|send|wait 2|collect Quentin|wait 1|collect Hester")
+  expect game.printed("compare variant 2 with letter 1") == """
+    Last common ancestor: letter 1.
+    Sentences alike: 4.
+
+    A: A purse of gold will be yours within 2 days, whether you deserve it or not.
+       [Hester Gedge]
+    B: A purse of gold will be yours within 4 days, whether you deserve it or not.
+
+    A: Pass this letter to 9 friends who look as if they need luck. [Quentin
+       Tibbs]
+    B: Pass this letter to 7 friends who look as if they need luck.
+    """
+}
+
+test "cousins are credited only with what happened since their lines parted" {
+  var game = Game.new(7)
+  expect game.printed("sample|send|wait|wait|compare 1 with envelope 2") == """
+    Last common ancestor: Quentin Tibbs, day 2.
+    Sentences alike: 0.
+
+    A: A purse of gold will be yours within 4 days. [Enoch Larkin]
+    B: An end to every debt will be yours within 2 days, whether you deserve it or
+       not. [Hester Gedge, Cecily Cobbold]
+
+    A: I myself was cured of hiccups by a passing goose, and you may draw your own
+       conclusions.
+    B: I myself was cured of hiccups by a passing goose. [Silas Noakes]
+
+    A: Noah Gedge, thatcher, writes: I guessed the weight of the vicar's pig, 1
+       day before this letter came, as if it knew. [Noah Gedge]
+    B: Not in this branch.
+
+    A: General Walsh broke the chain and lost everything. [Enoch Larkin]
+    B: General Wulsh, who thought it all a joke, broke the chain and lost
+       everything. [Silas Noakes]
+
+    A: Pass this letter to 11 friends who look as if they need luck. [Clem Quill]
+    B: Pass this letter to 9 friends. [Cecily Cobbold]
+
+    A: P.S. The whole town is talking of it. [Clem Quill]
+    B: Not in this branch.
+
+    A: Lost. [Enoch Larkin]
+    B: These words have been round the world 9 times. [Cecily Cobbold]
+
+    A: Not in this branch.
+    B: Silas Noakes, teacher, writes: I got the barley in an hour before the
+       storm, 6 days before this letter came, as if it knew. [Silas Noakes]
+
+    A: Not in this branch.
+    B: Greta Varley, lamplighter, writes: I dug up a silver spoon among the leeks,
+       just 3 days after this letter came. [Greta Varley]
+
+    A: Not in this branch.
+    B: Cecily Cobbold, clockmaker, writes: I had a legacy from an aunt I never
+       met, just 4 days after this letter came. [Cecily Cobbold]
+
+    A: Not in this branch.
+    B: P.S. An old envelope will do, and saves money. [Cecily Cobbold]
+    """
+}
+
+test "two people's testimonials are never paired" {
+  var game = Game.new(7)
+  _ = game.play("sample|send|wait 6|collect Sadie|wait 1|collect Orrin")
+  expect game.printed("compare variant 1 with variant 2") == """
+    Last common ancestor: letter 1.
+    Sentences alike: 4.
+
+    A: This letter was begun by Captain Alvarez in Venezuela.
+    B: Lost. [Orrin Larkin]
+
+    A: Sadie Kettle, nurse, writes: I was cured of hiccups by a passing goose, the
+       very day this letter came. [Sadie Kettle]
+    B: Not in this branch.
+
+    A: General Walsh, who thought it all a joke, broke the chain and lost
+       everything.
+    B: Lost. [Orrin Larkin]
+
+    A: Not in this branch.
+    B: Orrin Larkin, thatcher, writes: I met my first sweetheart on the ferry,
+       just 5 days after this letter came. [Orrin Larkin]
+    """
+}
+
+test "a postscript that two people added is shown twice, and the same copy stays in view" {
+  var game = Game.new(7)
+  _ = game.play("sample|send|wait|collect Zelda|read envelope 1")
+  expect game.printed("compare variant 1 with 1") == """
+    Last common ancestor: letter 1.
+    Sentences alike: 1.
+
+    A: This letter was begun by Captain Alvarez in Venezuela.
+    B: Lost. [Enoch Larkin]
+
+    A: These words have been round the world 9 times, and never once got wet.
+    B: Lost. [Enoch Larkin]
+
+    A: A purse of gold will be yours within 4 days, whether you deserve it or not.
+    B: A purse of gold will be yours within 4 days. [Enoch Larkin]
+
+    A: General Walsh, who thought it all a joke, broke the chain and lost
+       everything.
+    B: General Walsh broke the chain and lost everything. [Enoch Larkin]
+
+    A: Pass this letter to 9 friends who look as if they need luck. [Zelda
+       Eddowes]
+    B: Pass this letter to 11 friends who look as if they need luck. [Quentin
+       Tibbs, Clem Quill]
+
+    A: P.S. The whole town is talking of it. [Zelda Eddowes]
+    B: Not in this branch.
+
+    A: Not in this branch.
+    B: Noah Gedge, thatcher, writes: I guessed the weight of the vicar's pig, 1
+       day before this letter came, as if it knew. [Noah Gedge]
+
+    A: Not in this branch.
+    B: P.S. The whole town is talking of it. [Clem Quill]
+    """
+  expect game.play("who 6")
+    == "Day 10 Clem Quill believes it, and added it. + P.S. The whole town is talking of it."
+}
+
+test "`compare` follows descent through a revision" {
+  var game = game_with_three_letters()
+  expect game.printed("compare letter 2 with letter 1") == """
+    Last common ancestor: letter 1.
+    Sentences alike: 2.
+
+    A: Pass this letter to 9 friends who look as if they need luck. [Quentin
+       Tibbs]
+    B: Pass this letter to 7 friends who look as if they need luck.
+
+    A: This letter was begun in our town. [You]
+    B: This letter was begun by Captain Alvarez in Venezuela.
+
+    A: A purse of gold will be yours within 2 days, whether you deserve it or not.
+       [Hester Gedge]
+    B: A purse of gold will be yours within 4 days, whether you deserve it or not.
+
+    A: Lost. [You]
+    B: These words have been round the world 9 times, and never once got wet.
+
+    You changed their order.
+    """
+  expect game.play("compare letter 3 with variant 1") == "They have no ancestor in common."
+}
+
+test "`help` lists the fieldwork, and each way to name a copy" {
+  var game = Game.new(1)
+  expect game.play("help").contains(
+    each(
+      "collect NAME",
+      " family ",
+      "compare A with B",
+      "read variant",
+      "revise variant",
+      "envelope N",
+    )
+  )
 }
