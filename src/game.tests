@@ -1064,3 +1064,121 @@ test "`help` lists the fieldwork, and each way to name a copy" {
     )
   )
 }
+
+// A plain model of `compare`, which follows each sentence from hand to hand. `origin` is its place
+// in the common ancestor, and `text` is none once it's lost.
+data Followed { id: sentence.SentenceId, origin: Int?, text: Text?, names: List<Text> = [] }
+
+// The copy's sentences in order, and then those that were lost since the ancestor.
+fn Game.followed(self, ancestor: CopyId, id: CopyId) -> List<Followed> {
+  letter = @world.archive.copies[id]
+  if id == ancestor {
+    return List.filled_by(letter.sentences.size, at => Followed {
+      id: letter.sentences[at].id,
+      origin: at,
+      text: letter.sentences[at].text(),
+    })
+  }
+
+  before = @followed(ancestor, letter.parent else panic("it descends from the ancestor"))
+  by: List<Text> = [@name_of(letter.copyist)]
+  var after = letter.sentences.map(now => {
+    was = before.first_where(was => was.id == now.id and was.text is not none)
+      else return Followed { id: now.id, origin: none, text: now.text(), names: by }
+    if was.text == now.text() {
+      was
+    } else {
+      Followed { ..was, text: now.text(), names: was.names + by }
+    }
+  })
+
+  for was in before {
+    if was.text is none {
+      after.push(was)
+    } else if not letter.sentences.any(now => now.id == was.id) {
+      after.push(Followed { ..was, text: none, names: was.names + by })
+    }
+  }
+
+  after
+}
+
+fn partner_of(one: Followed, others: [Followed]) -> Followed? {
+  others.first_where(other => one.origin is not none and other.origin == one.origin)
+}
+
+fn plain_side(followed: Followed?) -> Text {
+  known = followed else return "Not in this branch."
+  text = known.text else "Lost."
+  if known.names.is_empty() { text } else { "{text} [{known.names.join(", ")}]" }
+}
+
+fn Game.plain_comparison(self, a: CopyId, b: CopyId) -> Text {
+  ancestor = @line_of(a).first_where(id => @line_of(b).has(id))
+    else return "They have no ancestor in common."
+  ours = @followed(ancestor, a)
+  theirs = @followed(ancestor, b)
+
+  var shown = List<Text>(), alike = 0, places = List<Int>()
+  for one in ours.filter(one => one.text is not none) {
+    other = partner_of(one, theirs)
+    if other is some(paired) and paired.text is not none {
+      places.push(theirs.find(paired) else -1)
+    }
+
+    if other is some(paired) and paired.text == one.text {
+      alike += 1
+    } else {
+      shown.push("A: {plain_side(one)} B: {plain_side(other)}")
+    }
+  }
+
+  for other in theirs.filter(other => other.text is not none) {
+    one = partner_of(other, ours)
+    if one is some(paired) and paired.text is not none { continue }
+    shown.push("A: {plain_side(one)} B: {plain_side(other)}")
+  }
+
+  if not places.is_sorted() { shown.push("You changed their order.") }
+  letter = @world.archive.copies[ancestor]
+  title = @plain_title(ancestor) else "{@name_of(letter.copyist)}, day {letter.day}"
+  (["Last common ancestor: {title}. Sentences alike: {alike}."] + shown).join(" ")
+}
+
+// Compares each of the player's copies with a few others, and returns all that was printed.
+fn Game.expect_true_comparisons(edit self) -> Text {
+  _ = @play("read variant 1")
+  before = self
+  copies = before.world.sent + before.world.mailbox + before.variants
+  var replies = ""
+  for at, a in copies {
+    for b in [copies[at / 2], copies[copies.size - 1 - at], copies[(at + 1) % copies.size]] {
+      reply = @play("compare {@plain_title(a) else "?"} with {@plain_title(b) else "?"}")
+      expect reply == before.plain_comparison(a, b)
+      replies.add(reply)
+    }
+  }
+
+  @expect_same_as(before)
+  replies
+}
+
+test "`compare` agrees with a plain model, through revisions of every kind" {
+  var game = fieldwork_game(each(3, 6, 8), Revision.all)
+  replies = game.expect_true_comparisons()
+  for text in ["You changed their order.", "Lost. [You]", "Not in this branch.", ", day "] {
+    expect replies.contains(text)
+  }
+}
+
+test "`compare` agrees with a plain model, in any town" (seed: Int, revisions: Revisions) {
+  var game = fieldwork_game(seed, revisions)
+  _ = game.expect_true_comparisons()
+}
+
+test "only the player is ever credited with a new order" (seed: Int) {
+  shelf = fieldwork_game(seed, [:reorder]).world.archive
+  for id, letter in shelf.copies {
+    expect letter.copyist is :player or not shelf.changes_in(id).has(:reordered)
+  }
+}
