@@ -77,7 +77,21 @@ pub spec fn source_of(copies: [Letter], id: Int) -> Int {
   }
 }
 
-// How many townspeople have copied it since then.
+// A copy counts as its own ancestor.
+pub spec fn descends_from(copies: [Letter], id: Int, ancestor: Int) -> Bool {
+  decreases id
+  claim if result and id != ancestor {
+    ancestor < id and generation(copies, ancestor) < generation(copies, id)
+  }
+
+  id == ancestor
+    or (0 <= id < copies.size
+      and copies[id].parent is some(parent)
+      and parent < id
+      and descends_from(copies, parent, ancestor))
+}
+
+// How many townspeople have copied it since its source.
 pub spec fn hands_since_source(copies: [Letter], id: Int) -> Int {
   generation(copies, id) - generation(copies, source_of(copies, id))
 }
@@ -118,10 +132,15 @@ pub fn Archive.ancestry(self, id: CopyId) -> List<CopyId> {
   claim every at in 1..result.size { @copies[result[at - 1]].parent == result[at] }
   claim @copies[result[result.size - 1]].parent is none
   claim every at, ancestor in result { generation(@copies, ancestor) == result.size - 1 - at }
+  claim every other: CopyId { result.has(other) == descends_from(@copies, id, other) }
 
   var line: List<CopyId> = [id], oldest = id
   while @copies[oldest].parent is some(parent) {
     invariant line.last() == oldest
+    invariant every other: CopyId {
+      descends_from(@copies, id, other)
+        == (line.has(other) or descends_from(@copies, oldest, other))
+    }
 
     line.push(parent)
     oldest = parent
@@ -134,9 +153,20 @@ pub fn Archive.ancestry(self, id: CopyId) -> List<CopyId> {
 pub fn Archive.last_common_ancestor(self, first: CopyId, second: CopyId) -> CopyId? {
   require first < @copies.size, second < @copies.size
 
+  // The ancestors that they share are just this one and its own.
+  claim every other: CopyId {
+    (descends_from(@copies, first, other) and descends_from(@copies, second, other))
+      == (result is some(last) and descends_from(@copies, last, other))
+  }
+
   // The newer of two copies can't be the other's ancestor.
   var ours = first, theirs = second
   while ours != theirs {
+    invariant every other: CopyId {
+      (descends_from(@copies, first, other) and descends_from(@copies, second, other))
+        == (descends_from(@copies, ours, other) and descends_from(@copies, theirs, other))
+    }
+
     if ours > theirs {
       ours = try @copies[ours].parent
     } else {
@@ -154,6 +184,28 @@ pub proof fn ids_are_never_reused(archive: Archive, id: CopyId, sentence: Senten
 
   claim every ancestor in archive.ancestry(id) {
     ancestor == id or not has_id(archive.copies[ancestor].sentences, sentence.id)
+  }
+}
+
+// A sentence with the id of one of an ancestor's was handed down from it, through every copy
+// between.
+pub proof fn shared_ids_were_handed_down(
+  archive: Archive,
+  id: CopyId,
+  ancestor: CopyId,
+  subject: SentenceId,
+) {
+  require id < archive.copies.size, descends_from(archive.copies, id, ancestor)
+  require has_id(archive.copies[ancestor].sentences, subject),
+    has_id(archive.copies[id].sentences, subject)
+
+  decreases id
+  claim every at in ancestor..=id {
+    if descends_from(archive.copies, id, at) { has_id(archive.copies[at].sentences, subject) }
+  }
+
+  if id != ancestor and archive.copies[id].parent is some(parent) {
+    shared_ids_were_handed_down(archive, parent, ancestor, subject)
   }
 }
 
@@ -214,6 +266,7 @@ pub fn Archive.credits(self, id: CopyId) -> List<Credit> {
   require id < @copies.size
 
   // Every change in every ancestor is credited to that ancestor's copyist.
+  claim every copy_id in @ancestry(id) { @changes_in(copy_id) returns _ }
   claim every copy_id in @ancestry(id) {
     every change in @changes_in(copy_id) {
       result.has(Credit { copy_id, copyist: @copies[copy_id].copyist, change })

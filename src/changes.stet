@@ -53,6 +53,11 @@ pub fn between(parent: [Sentence], child: [Sentence]) -> List<Change> {
 
 // Whether the sentences that both letters have stand in different orders.
 pub fn differ_in_order(letter: [Sentence], other: [Sentence]) -> Bool {
+  claim if has_distinct_ids(letter) and has_distinct_ids(other) {
+    result == has_swapped_pair(ids_of(letter), ids_of(other))
+  }
+
+  proof shared_ids_show_swaps(ids_of(letter), ids_of(other))
   shared_ids(letter, other) != shared_ids(other, letter)
 }
 
@@ -75,10 +80,10 @@ fn shared_ids(letter: [Sentence], other: [Sentence]) -> List<SentenceId> {
   letter.map(sentence => sentence.id).filter(id => other.any(sentence => sentence.id == id))
 }
 
-spec fn ids_of(letter: [Sentence]) -> List<SentenceId> { letter.map(sentence => sentence.id) }
+pub spec fn ids_of(letter: [Sentence]) -> List<SentenceId> { letter.map(sentence => sentence.id) }
 
 // Some id comes before another in one list, and after it in the other.
-spec fn has_swapped_pair(ids: [SentenceId], others: [SentenceId]) -> Bool {
+pub spec fn has_swapped_pair(ids: [SentenceId], others: [SentenceId]) -> Bool {
   any first in ids {
     any second in ids {
       comes_before(ids, first, second) and comes_before(others, second, first)

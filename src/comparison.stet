@@ -1,7 +1,9 @@
 // How two related copies differ, and who made them differ.
-import ./archive { Archive, CopyId, Credit, Hand }
-import ./changes
-import ./sentence { Sentence, SentenceId }
+import ./archive { Archive, CopyId, Credit, Hand, Letter, descends_from, sentences_in }
+import ./changes { has_swapped_pair, ids_of }
+import ./sentence { Sentence, SentenceId, has_distinct_ids, has_id }
+
+part comparison_rules, proofs/comparison
 
 // What one of the two copies has of a sentence.
 pub type Fate = written(Sentence) | lost | not_in_branch
@@ -29,12 +31,48 @@ data Branch {
 
 // There's no comparison if they have no ancestor in common.
 pub fn compare(archive: Archive, a: CopyId, b: CopyId) -> Comparison? {
+  claim result?.ancestor == archive.last_common_ancestor(a, b)
+  claim if result is some(found) { leaves_nothing_out(found, archive.copies, a, b) }
+  claim if result is some(found) {
+    every difference in found.differences {
+      is_true_difference(difference, archive.copies, found.ancestor, a, b)
+    }
+  }
+
+  claim if result is some(found) {
+    found.is_reordered == has_swapped_pair(
+      ids_of(from_ancestor(archive.copies, found.ancestor, a)),
+      ids_of(from_ancestor(archive.copies, found.ancestor, b)),
+    )
+  }
+
   ancestor = try archive.last_common_ancestor(a, b)
   ours = branch(archive, ancestor, a)
   theirs = branch(archive, ancestor, b)
 
   var differences = List<Difference>(), alike = 0
-  for sentence in ours.sentences {
+  for at, sentence in ours.sentences {
+    invariant alike
+      == ours.sentences[..at].count(done => is_alike(done, theirs.sentences, theirs.inherited))
+    invariant every done in ours.sentences[..at] {
+      is_alike(done, theirs.sentences, theirs.inherited)
+        or differences.any(shown => shown.a.fate == :written(done))
+    }
+
+    invariant every done in ours.sentences[..at] {
+      every partner in theirs.sentences {
+        if partner.id == done.id
+            and has_id(theirs.inherited, done.id)
+            and partner.text() != done.text() {
+          differences.any(shown => shown.b.fate == :written(partner))
+        }
+      }
+    }
+
+    invariant every shown in differences {
+      is_true_difference(shown, archive.copies, ancestor, a, b)
+    }
+
     other = theirs.counterpart(sentence.id)
     if other.fate is :written(partner) and partner.text() == sentence.text() {
       alike += 1
@@ -43,7 +81,18 @@ pub fn compare(archive: Archive, a: CopyId, b: CopyId) -> Comparison? {
     }
   }
 
-  for sentence in theirs.sentences {
+  spec of_ours = differences
+  for at, sentence in theirs.sentences {
+    invariant of_ours.is_prefix_of(differences)
+    invariant every done in theirs.sentences[..at] {
+      is_alike(done, ours.sentences, ours.inherited)
+        or differences.any(shown => shown.b.fate == :written(done))
+    }
+
+    invariant every shown in differences {
+      is_true_difference(shown, archive.copies, ancestor, a, b)
+    }
+
     other = ours.counterpart(sentence.id)
     if other.fate is not :written(_) {
       differences.push(Difference { a: other, b: theirs.side(sentence) })
@@ -55,6 +104,16 @@ pub fn compare(archive: Archive, a: CopyId, b: CopyId) -> Comparison? {
 }
 
 fn branch(archive: Archive, ancestor: CopyId, id: CopyId) -> Branch {
+  require id < archive.copies.size
+
+  claim result.sentences == sentences_in(archive.copies, id) and has_distinct_ids(result.sentences)
+  claim result.inherited == sentences_in(archive.copies, ancestor)
+  claim every subject: SentenceId {
+    names_its_changers(result.hands(subject), subject, archive.copies, ancestor, id)
+  } by {
+    credits_show_changes(archive, id, subject)
+  }
+
   Branch {
     sentences: archive.copies[id].sentences,
     inherited: archive.copies[ancestor].sentences,
@@ -65,6 +124,16 @@ fn branch(archive: Archive, ancestor: CopyId, id: CopyId) -> Branch {
 fn Branch.inherits(self, id: SentenceId) -> Bool { @inherited.any(sentence => sentence.id == id) }
 
 fn Branch.handed_down(self) -> List<Sentence> {
+  claim result == @sentences.filter(sentence => has_id(@inherited, sentence.id)) by {
+    filter_same(
+      @sentences,
+      sentence => @inherits(sentence.id),
+      sentence => has_id(@inherited, sentence.id),
+    )
+  }
+
+  claim if has_distinct_ids(@sentences) { has_distinct_ids(result) }
+
   @sentences.filter(sentence => @inherits(sentence.id))
 }
 
@@ -82,5 +151,10 @@ fn Branch.counterpart(self, id: SentenceId) -> Side {
 }
 
 fn Branch.hands(self, id: SentenceId) -> List<Hand> {
+  claim every hand: Hand {
+    result.has(hand)
+      == any credit in @credits { credit.copyist == hand and credit.change.subject() == id }
+  }
+
   @credits.filter(credit => credit.change.subject() == id).map(credit => credit.copyist)
 }

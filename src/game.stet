@@ -114,6 +114,16 @@ fn Game.run(edit self, verb: Command, rest: Str, edit page: Page) {
   // Going back changes nothing in the town, or in any posted copy.
   claim if verb is :new | :sample | :revise | :back { identical(@world, old @world) }
 
+  // Nor does collecting, and only that changes the variants.
+  claim if verb is :collect {
+    identical(@world, old @world) and identical(@desk, old @desk)
+  } else {
+    @variants == old @variants and @collected_on == old @collected_on
+  }
+
+  // These change nothing, not even what's in view.
+  claim if verb is :family | :compare { identical(self, old self) }
+
   // The numbers on the screen are the mail's, so they'd pick the wrong sentence of the draft.
   if verb.acts_on_draft() and @open_mail is not none {
     fail Refusal { message: "Type `revise` to work on this copy, or `draft` to go back to yours." }

@@ -2,6 +2,23 @@
 part of game
 
 fn Game.collect(edit self, typed: Str, edit page: Page) {
+  // The next variant is the very copy that this person posted last, and it's put in view.
+  claim if succeeds {
+    @world.town.find(typed) is some(person)
+      and @open_mail is some(lent)
+      and is_last_copy_by(:townsperson(person), lent, @world.archive.copies)
+      and @variants == old @variants + [lent]
+  }
+
+  // It's one that the player doesn't have, and the only one today.
+  claim if succeeds and @open_mail is some(lent) {
+    not (old @variants).has(lent) and not @world.mailbox.has(lent)
+  }
+
+  claim if succeeds {
+    old @collected_on != @world.day and @collected_on == @world.day
+  }
+
   lender = @person_named(typed)
   name = @world.town.people[lender].name()
   id = @world.lives[lender].last_copy
@@ -18,6 +35,12 @@ fn Game.collect(edit self, typed: Str, edit page: Page) {
   @collected_on = @world.day
   page.say("{name} lends you variant {@variants.size}.")
   @show_copy(id, edit page)
+}
+
+spec fn is_last_copy_by(hand: Hand, id: CopyId, copies: [archive.Letter]) -> Bool {
+  id < copies.size
+    and copies[id].copyist == hand
+    and every later in id + 1..copies.size { copies[later].copyist != hand }
 }
 
 fn Game.show_family(self, edit page: Page) {
