@@ -44,9 +44,7 @@ pub fn between(parent: [Sentence], child: [Sentence]) -> List<Change> {
     if not child.any(other => other.id == sentence.id) { changes.push(:dropped(sentence)) }
   }
 
-  proof shared_ids_show_swaps(ids_of(parent), ids_of(child))
   proof same_ids_same_letter(parent, child)
-  prove not changes.has(:reordered)
   if differ_in_order(parent, child) { changes.push(:reordered) }
   changes
 }

@@ -124,14 +124,7 @@ fn branch(archive: Archive, ancestor: CopyId, id: CopyId) -> Branch {
 fn Branch.inherits(self, id: SentenceId) -> Bool { @inherited.any(sentence => sentence.id == id) }
 
 fn Branch.handed_down(self) -> List<Sentence> {
-  claim result == @sentences.filter(sentence => has_id(@inherited, sentence.id)) by {
-    filter_same(
-      @sentences,
-      sentence => @inherits(sentence.id),
-      sentence => has_id(@inherited, sentence.id),
-    )
-  }
-
+  claim result == @sentences.filter(sentence => has_id(@inherited, sentence.id))
   claim if has_distinct_ids(@sentences) { has_distinct_ids(result) }
 
   @sentences.filter(sentence => @inherits(sentence.id))

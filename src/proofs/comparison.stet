@@ -36,7 +36,6 @@ proof fn change_is_credited(archive: Archive, id: CopyId, at: CopyId, subject: S
 
   if not descends_from(archive.copies, id, at) { return }
   changes_show_subject(archive, at, subject)
-  prove archive.ancestry(id).has(at)
   prove every change in archive.changes_in(at) {
     archive.credits(id).has(Credit { copy_id: at, copyist: archive.copies[at].copyist, change })
   }
