@@ -103,7 +103,9 @@ fn Game.postmark(self, id: CopyId) -> Text {
   letter = @world.archive.copies[id]
   (source, hands) = @world.archive.source(id)
   number = (@world.sent.find(source) else panic("the player's letters were all sent")) + 1
-  copyists = hands.with_noun("copyist")
+
+  // `with_noun` would put a comma in 1000.
+  copyists = if hands == 1 { "1 copyist" } else { "{hands} copyists" }
   "Day {letter.day}, from {@name_of(letter.copyist)}: your letter {number}, after {copyists}."
 }
 

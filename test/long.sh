@@ -1,6 +1,6 @@
 #!/bin/sh
 # Plays a game of several years, and sends a letter of a few hundred sentences, and a sentence of
-# 100,000 clauses.
+# 100,000 clauses. Then it follows a chain through 1,000 hands.
 set -eu
 
 repeat() {
@@ -31,3 +31,11 @@ test "$(grep -c ' 306\. Gold will come' epic)" -eq 3
   printf 'send 5 copies\nsend Ada\nwait 4\n'
 } | "$PROGRAM" --seed 7 > clauses
 grep -q 'Ada Tibbs sent 5 copies' clauses
+
+# In this town the sample goes round for 13 years.
+{
+  printf 'sample\nsend\n'
+  repeat 500 wait
+  echo mailbox
+} | "$PROGRAM" --seed 38 > dynasty
+grep -q 'your letter 1, after 1000 copyists' dynasty
