@@ -56,3 +56,4 @@
 - Sending a draft again makes a revision, so its tree in `family` is "from" the letter before.
 - `compare` with nothing before or after "with" is refused as it is without "with".
 - `compare` doesn't show a sentence that neither copy has, or who changed a pair that's alike again.
+- `family` puts commas in a count of 1,000 descendants or more, as `news` does in its counts.

@@ -845,7 +845,7 @@ fn Game.plain_family(self) -> Text {
     id = path[path.size - 1]
     letter = @world.archive.copies[id]
     count = lines.count(line => line.has(id)) - 1
-    ending = if count == 1 { "1 descendant." } else { "{count} descendants." }
+    ending = if count == 1 { "1 descendant." } else { "{count.with_commas()} descendants." }
     if @world.sent.find(id) is some(at) {
       from = if letter.parent is some(parent) {
         ", from {@plain_title(parent) else "?"}"

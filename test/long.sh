@@ -1,6 +1,6 @@
 #!/bin/sh
 # Plays a game of several years, and sends a letter of a few hundred sentences, and a sentence of
-# 100,000 clauses. Then it follows a chain through 1,000 hands.
+# 100,000 clauses. Then it follows a chain through 1,000 hands, and a letter through 2,000 revisions.
 set -eu
 
 repeat() {
@@ -19,8 +19,10 @@ grep -q 'Which letter? Give a number from 1 to 51.' years
   echo sample
   repeat 300 'add promise Gold will come in 3 days, and love soon after'
   printf 'send\nwait\nwait\nwait\nread\nhistory\nnews\nnew\nback\nnew\nrevise letter 1\n'
+  echo 'compare letter 1 with letter 1'
 } | "$PROGRAM" --seed 2 > epic
 grep -q 'your letter 1, after' epic
+grep -q 'Sentences alike: 306.' epic
 
 # The last sentence is shown as it's added, after `back`, and after `revise letter 1`.
 test "$(grep -c ' 306\. Gold will come' epic)" -eq 3
@@ -36,6 +38,18 @@ grep -q 'Ada Tibbs sent 5 copies' clauses
 {
   printf 'sample\nsend\n'
   repeat 500 wait
-  echo mailbox
+  printf 'mailbox\ncollect Ada\nfamily\ncompare 373 with letter 1\n'
 } | "$PROGRAM" --seed 38 > dynasty
 grep -q 'your letter 1, after 1000 copyists' dynasty
+grep -q 'Letter 1, day 1: 10,169 descendants.' dynasty
+test "$(grep -c '^ *Day .* (envelope [0-9]*): .* descendants*\.$' dynasty)" -eq 373
+test "$(grep -c '^ *Day .* (variant 1): .* descendants*\.$' dynasty)" -eq 1
+grep -q 'Last common ancestor: letter 1.' dynasty
+
+{
+  echo sample
+  repeat 1000 'edit 1 Heads\nsend Ada\nedit 1 Tails\nsend Ada'
+  printf 'family\ncompare letter 2000 with letter 1\n'
+} | "$PROGRAM" --seed 2 > revisions
+grep -q 'Letter 2000, day 1, from letter 1999: 0 descendants.' revisions
+test "$(sed -n '/^A: Tails/,$p' revisions | grep -o You | wc -l)" -eq 1999
