@@ -29,6 +29,7 @@ Then `who 4` tells you that Enoch Larkin ran out of patience, and shortened it.
 | Go back to a draft, or a letter that you sent | `back`, `revise letter 1` |
 | Post | `send`, `send Ada, Hugo`, `wait`, `wait 10` |
 | Study what comes back | `mailbox`, `read`, `who 1`, `history`, `notebook`, `revise` |
+| Do fieldwork | `collect Quentin`, `read variant 1`, `revise variant 1`, `family`, `compare 1 with variant 2` |
 | Ask around | `news`, `town`, `visit Ada` |
 | Get help, or stop | `help`, `quit` |
 
@@ -42,6 +43,37 @@ many copies. A letter that spreads too well can tire the whole town at once, and
 
 A testimonial is about luck that its writer had, and that goes for you too: you pick from your own.
 Boasts that you type elsewhere, in another blank or a sentence of your own, aren't checked.
+
+## Fieldwork
+A copy is named `envelope N` (or just N), `variant N` or `letter N`. `revise` and `compare` take all
+three, and `read` the first two. `read` alone opens the latest envelope.
+
+`collect NAME` borrows the last copy that they wrote, as your next variant, and opens it. You may
+collect one a day, if you don't have it already, and it takes no time. `who`, `history`, `revise` and
+the notebook treat a variant as they do mail, but it's never in your mailbox.
+
+`family` prints a tree for each of your letters. A revision heads a tree of its own.
+
+    Letter 1, day 1: 61 descendants.
+      Day 2, Quentin Tibbs: 42 descendants.
+        Day 10, Clem Quill (envelope 1): 1 descendant.
+        Day 26, Cecily Cobbold (envelope 2): 0 descendants.
+
+There's a row for each envelope, read or not, each variant, and each copy that's the last common
+ancestor of two of those. Descendants are all the townspeople's copies of it, at any remove, seen or
+not, except through a later letter of yours.
+
+`compare A with B` names the last common ancestor of two copies, even through your revisions, counts
+the sentences that are alike and shows all the others:
+
+    A: Lost. [Enoch Larkin]
+    B: These words have been round the world 9 times. [Cecily Cobbold]
+
+Two sentences are paired only if both were handed down from one sentence of that ancestor, so a
+postscript that two people added is two sentences. A side without the sentence says "Lost." if the
+ancestor had it, and otherwise "Not in this branch." The brackets name whoever added, reworded or
+dropped it on that side since the ancestor, oldest first, once for each change. If the pairs stand in
+different orders, it ends with "You changed their order."
 
 ## How readers count copies
 Readers can't understand all English. This rule is the limit of what they make of an instruction.
@@ -130,6 +162,22 @@ only tested.
 - `revise letter N` gives you your letter N as you sent it, and the revision descends from it.
 - None of these changes anything in the town, or in any posted copy.
 
+**Fieldwork**
+- A variant is the very copy that its lender posted last. It's never one that you already have as an
+  envelope or a variant, and you get at most one a day.
+- Collecting changes nothing in the town, not even its dice, or in your draft. `family` and `compare`
+  change nothing at all.
+- Each tree begins with its letter. Every row descends from each row that it stands under, and not
+  through another letter of yours.
+- A comparison starts from the two copies' last common ancestor, and there is one whenever they have
+  any ancestor in common. Only sentences that were handed down from one of its own are paired.
+- Each sentence of either copy is in a pair that reads the same, or else is listed as a difference.
+  The count of pairs that are alike is right, and no such pair is listed.
+- Each side of a difference has that copy's own sentence, or rightly has it as lost or not in this
+  branch. It names everyone who added, reworded or dropped it on that side since the ancestor, and
+  nobody else.
+- A new order is reported exactly when two pairs have changed places.
+
 **Refusals**
 - A refused line changes nothing in the game.
 
@@ -138,6 +186,11 @@ only tested.
   the phrases.
 - That `who` and `history` print the right credits, once each and oldest first. Tests compare all
   that they print with a plain model, in random towns. The other commands' output has examples.
+- That `family` and `compare` print those trees and comparisons, for the copies that you named.
+  Which copies get a row, the order of the rows, and the counts of descendants. That differences and
+  their names come in order, once each. Tests compare all that's printed with plain models, in random
+  towns.
+- That only you ever change the order of sentences, and that `collect` refuses only when it should.
 - That each change is given the right motive, that copyists trim just what they chose to, and that
   retyping a sentence's own words isn't counted as a change.
 - That a sentence is split into the right clauses and words, in order, that the lists of words are
@@ -149,8 +202,8 @@ only tested.
 - That only the testimonial forms have a blank for luck, and that `edit` refuses any testimonial.
 - That letters bring no luck, that a copyist's envelopes go to different friends, and that chains
   do spread and come back.
-- That no line crashes the game. Tests type random lines, and every command with 14 arguments,
-  while writing, answering, studying a return and revising one.
+- That no line crashes the game. Tests type random lines, and every command with 17 arguments,
+  while writing, answering, studying a return or a variant, and revising a return.
 
 ## What's checked at run time
 The indexes and sums that the compiler hasn't proved safe are checked as the game runs. If one were
