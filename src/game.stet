@@ -75,8 +75,11 @@ fn Game.act(edit self, line: Str, edit page: Page) {
   // A refused line changes nothing: not the draft, the town, the dice or what's in view.
   claim if fails { identical(self, old self) }
 
-  // Filling in a blank leaves the draft that's aside alone.
+  // Filling in a blank leaves the draft that's aside alone, and the variants.
   claim if old @desk.is_asking() { identical(@aside, old @aside) }
+  claim if old @desk.is_asking() {
+    @variants == old @variants and @collected_on == old @collected_on
+  }
 
   if @desk.is_asking() {
     if line.equals_no_case_ascii("quit") { @quit(edit page) } else { @answer(line, edit page) }
