@@ -49,8 +49,8 @@ A copy is named `envelope N` (or just N), `variant N` or `letter N`. `revise` an
 three, and `read` the first two. `read` alone opens the latest envelope.
 
 `collect NAME` borrows the last copy that they wrote, as your next variant, and opens it. You may
-collect one a day, if you don't have it already, and it takes no time. `who`, `history`, `revise` and
-the notebook treat a variant as they do mail, but it's never in your mailbox.
+collect one a day, if you don't have it already, and it takes no time. `who`, `history`, `revise`
+and the notebook treat a variant as they do mail, but it's never in your mailbox.
 
 `family` prints a tree for each of your letters. A revision heads a tree of its own.
 
@@ -72,8 +72,8 @@ the sentences that are alike and shows all the others:
 Two sentences are paired only if both were handed down from one sentence of that ancestor, so a
 postscript that two people added is two sentences. A side without the sentence says "Lost." if the
 ancestor had it, and otherwise "Not in this branch." The brackets name whoever added, reworded or
-dropped it on that side since the ancestor, oldest first, once for each change. If the pairs stand in
-different orders, it ends with "You changed their order."
+dropped it on that side since the ancestor, oldest first, once for each change. If the pairs stand
+in different orders, it ends with "You changed their order."
 
 ## How readers count copies
 Readers can't understand all English. This rule is the limit of what they make of an instruction.
@@ -165,8 +165,8 @@ only tested.
 **Fieldwork**
 - A variant is the very copy that its lender posted last. It's never one that you already have as an
   envelope or a variant, and you get at most one a day.
-- Collecting changes nothing in the town, not even its dice, or in your draft. `family` and `compare`
-  change nothing at all.
+- Collecting changes nothing in the town, not even its dice, or in your draft. `family` and
+  `compare` change nothing at all.
 - Each tree begins with its letter. Every row descends from each row that it stands under, and not
   through another letter of yours.
 - A comparison starts from the two copies' last common ancestor, and there is one whenever they have
@@ -188,8 +188,8 @@ only tested.
   that they print with a plain model, in random towns. The other commands' output has examples.
 - That `family` and `compare` print those trees and comparisons, for the copies that you named.
   Which copies get a row, the order of the rows, and the counts of descendants. That differences and
-  their names come in order, once each. Tests compare all that's printed with plain models, in random
-  towns.
+  their names come in order, once each. Tests compare all that's printed with plain models, in
+  random towns.
 - That only you ever change the order of sentences, and that `collect` refuses only when it should.
 - That each change is given the right motive, that copyists trim just what they chose to, and that
   retyping a sentence's own words isn't counted as a change.

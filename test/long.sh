@@ -1,6 +1,7 @@
 #!/bin/sh
 # Plays a game of several years, and sends a letter of a few hundred sentences, and a sentence of
-# 100,000 clauses. Then it follows a chain through 1,000 hands, and a letter through 2,000 revisions.
+# 100,000 clauses. Then it follows a chain through 1,000 hands, and a letter through
+# 2,000 revisions.
 set -eu
 
 repeat() {
