@@ -1,5 +1,11 @@
 # Notes
 
+## Open question
+- Should `replace` reach into testimonials? It was asked for "across the draft", but that would let
+  me forge luck, against rule 2, and the game can't tell a harmless word from one that changes what
+  happened. So it passes over them, as `edit` does, and they aren't counted. The one exception can't
+  forge anything: the place in a testimonial of mine that I haven't sent yet, which is mine to fill.
+
 ## Rules that must always hold
 1. Every difference between a copy and its parent is credited to the one person who copied it, and
    nobody is credited with a change that they didn't make.
@@ -22,6 +28,8 @@
 14. A variant is exactly what its lender posted, and the family tree shows only true descent.
 15. Collecting changes nothing in the town, so the same mail comes on the same days. `family` and
     `compare` change nothing, not even what's in view.
+16. `replace` changes only words that match, and never adds, drops or moves a sentence.
+17. `who`, `history` and `compare` treat a replacement as my own rewording.
 
 ## Other rules
 - A reader's choice has no dice in it. It follows from the text, who they are and their own past.
@@ -57,3 +65,9 @@
 - `compare` with nothing before or after "with" is refused as it is without "with".
 - `compare` doesn't show a sentence that neither copy has, or who changed a pair that's alike again.
 - `family` puts commas in a count of 1,000 descendants or more, as `news` does in its counts.
+- For `replace`, letters, digits and capitals are those of any alphabet. Accents have to match.
+- `replace` can make a number's blank as well as undo one: "5 people" becomes one as "5 friends".
+  Inside another blank or a flourish it doesn't, since those stay whole.
+- A sentence that would read the same after `replace` is left just as it was. One that reads as its
+  parent's did is no longer a change, as with `edit`.
+- `replace` puts commas in a count of 1,000 sentences or more.
