@@ -140,17 +140,23 @@ pub fn own_words(text: Str) -> List<Phrase> {
   joints = [", and ", ", but ", ", for ", ", as ", ", which ", ", though "]
   end = joints.filter_map(joint => text.find_bytes(joint)).filter(at => at > 0).max() else text.size
 
+  var phrases = with_amounts(text[..end])
+  if end < text.size { phrases.push(:aside(text[end..])) }
+  phrases
+}
+
+// Splits the player's own words into amounts, and the fixed words around them.
+pub fn with_amounts(text: Str) -> List<Phrase> {
   var phrases = List<Phrase>(), start = 0
-  for at in 0..end {
+  for at in 0..text.size {
     if at > 0 and text[at - 1] != ' ' { continue }
-    amount = leading_amount(text[at..end]) else continue
+    amount = leading_amount(text[at..]) else continue
     phrases.push(:fixed(text[start..at]))
     start = at + amount.text().size
     phrases.push(amount)
   }
 
-  phrases.push(:fixed(text[start..end]))
-  phrases.push(:aside(text[end..]))
+  phrases.push(:fixed(text[start..]))
   phrases.filter(phrase => not phrase.text().is_empty())
 }
 
