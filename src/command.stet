@@ -8,6 +8,7 @@ pub table Command | arguments: Str | purpose: Str {
   forms           | "[KIND]"       | "list the sentences you can build with"
   add             | "FORM"         | "add one and fill in its blanks, as in `add p1`, or write your own, as in `add warning Beware of geese`"
   edit            | "N [WORDS]"    | "fill in sentence N again, or rewrite it"
+  replace         | "OLD with NEW" | "change a word throughout your letter, except in testimonials, as in `replace gold with love`"
   cut             | "N"            | "take sentence N out"
   move            | "N TO"         | "put sentence N somewhere else"
   draft           | ""             | "look at your letter"
@@ -30,7 +31,9 @@ pub table Command | arguments: Str | purpose: Str {
   quit            | ""             | "leave town for good"
 }
 
-pub fn Command.acts_on_draft(self) -> Bool { self is :add | :edit | :cut | :move | :send }
+pub fn Command.acts_on_draft(self) -> Bool {
+  self is :add | :edit | :replace | :cut | :move | :send
+}
 
 // Splits a line into its command and the rest.
 pub fn parse(line: Str) -> (Command, Str) {
@@ -51,6 +54,6 @@ pub fn first_word(line: Str) -> (Str, Str) {
 
 pub fn help(edit page: Page) {
   for command in Command.all {
-    page.item("  {command.name} {command.arguments}".pad_end(20), command.purpose)
+    page.item("  {command.name} {command.arguments}  ".pad_end(20), command.purpose)
   }
 }

@@ -6,6 +6,7 @@ import ./forms
 import ./luck { Luck }
 import ./page { Page }
 import ./refusal { Refusal }
+import ./replacement { Replacement }
 import ./sentence {
   Kind, Phrase, Sentence, SentenceId, Topic, has_distinct_ids, has_id, is_older_than,
 }
@@ -75,6 +76,35 @@ pub fn Desk.reword(edit self, at: Size, text: Str) {
   } else {
     fail Refusal { message: "It has no blanks. Rewrite it with `edit {at + 1} YOUR WORDS`." }
   }
+}
+
+// Returns how many sentences now read differently.
+pub fn Desk.replace_word(edit self, wanted: Replacement) -> Int {
+  proved require not @is_asking()
+
+  var count = 0
+  for at in 0..@draft.size {
+    reworded = Sentence { ..@draft[at], phrases: @phrases_after(wanted, @draft[at]) }
+
+    // Phrases can differ and read the same, as when the first word is given its capital.
+    if reworded.text() == @draft[at].text() { continue }
+    @finish(reworded, at)
+    count += 1
+  }
+
+  if count == 0 { fail Refusal { message: "That would change nothing." } }
+  count
+}
+
+// A new word could make a testimonial tell of luck that nobody had. So all that can change in one
+// is the place that the player filled in, until it's sent.
+fn Desk.phrases_after(self, wanted: Replacement, sentence: Sentence) -> List<Phrase> {
+  if sentence.kind is not :testimonial { return wanted.in_phrases(sentence.phrases) }
+  if @inherited.any(other => other.id == sentence.id) { return sentence.phrases }
+  sentence.phrases.map(phrase => match phrase {
+    :detail(:place, place) => :detail(:place, wanted.in_text(place))
+    else => phrase
+  })
 }
 
 pub fn Desk.cut(edit self, at: Size) {

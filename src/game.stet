@@ -12,6 +12,7 @@ import ./gossip
 import ./notebook { Notebook }
 import ./page { Page, listed }
 import ./refusal { Refusal }
+import ./replacement
 import ./sentence { Kind, word_count, wording }
 import ./town { PersonId }
 import ./world { World }
@@ -138,6 +139,7 @@ fn Game.run(edit self, verb: Command, rest: Str, edit page: Page) {
     :forms => list_forms(rest, edit page)
     :add => @add(rest, edit page)
     :edit => @reword(rest, edit page)
+    :replace => @replace_word(rest, edit page)
     :cut => @cut(rest, edit page)
     :move => @move(rest, edit page)
     :draft => @show_draft(edit page)

@@ -369,6 +369,7 @@ table Word    | text: Str {
   envelope    | "envelope 1"
   variant     | "variant 1"
   two_copies  | "1 with letter 1"
+  two_words   | "letter with note"
 }
 
 // Lines that the game usually accepts, so that a random game gets somewhere.
@@ -384,6 +385,7 @@ table Move    | line: Str {
   add         | "add charm Send 2 copies, and be quick"
   refill      | "edit 1"
   reword      | "edit 2 Gold will come today"
+  replace     | "replace days with years"
   cut         | "cut 1"
   move        | "move 2 1"
   send        | "send"
@@ -566,24 +568,25 @@ fn Game.draft_as_seen(self) -> Seen {
   Seen { parent: @desk.parent, sentences: @desk.draft, shown, told }
 }
 
-table Errand  | line: Str         | replaces_draft: Bool {
-  new         | "new"             | true
-  sample      | "sample"          | true
-  revise      | "revise"          | true
-  revise_mail | "revise 1"        | true
-  revise_sent | "revise letter 1" | true
-  refused     | "revise 999"      | false
-  unnumbered  | "revise letter"   | false
-  back        | "back"            | false
-  add         | "add charm Hurry" | false
-  abandon     | "add p1|cancel"   | false
-  reword      | "edit 1 Be quick" | false
-  cut         | "cut 1"           | false
-  move        | "move 2 1"        | false
-  send        | "send"            | false
-  wait        | "wait 3"          | false
-  read        | "read"            | false
-  look        | "draft"           | false
+table Errand  | line: Str                  | replaces_draft: Bool {
+  new         | "new"                      | true
+  sample      | "sample"                   | true
+  revise      | "revise"                   | true
+  revise_mail | "revise 1"                 | true
+  revise_sent | "revise letter 1"          | true
+  refused     | "revise 999"               | false
+  unnumbered  | "revise letter"            | false
+  back        | "back"                     | false
+  add         | "add charm Hurry"          | false
+  abandon     | "add p1|cancel"            | false
+  reword      | "edit 1 Be quick"          | false
+  replace     | "replace letter with note" | false
+  cut         | "cut 1"                    | false
+  move        | "move 2 1"                 | false
+  send        | "send"                     | false
+  wait        | "wait 3"                   | false
+  read        | "read"                     | false
+  look        | "draft"                    | false
 }
 
 type Errands = List<Errand> where it.size <= 15
@@ -1181,4 +1184,151 @@ test "only the player is ever credited with a new order" (seed: Int) {
   for id, letter in shelf.copies {
     expect letter.copyist is :player or not shelf.changes_in(id).has(:reordered)
   }
+}
+
+test "`replace` rewords each sentence that has the word, and shows the draft" {
+  var game = Game.new(7)
+  expect game.printed("sample|replace letter with note") == """
+    Reworded 2 sentences.
+    Your letter, in 83 words:
+       1. This note was begun by Captain Alvarez in Venezuela.
+       2. These words have been round the world 9 times, and never once got wet.
+       3. A purse of gold will be yours within 4 days, whether you deserve it or
+          not.
+       4. I myself was cured of hiccups by a passing goose, and you may draw your
+          own conclusions.
+       5. General Walsh, who thought it all a joke, broke the chain and lost
+          everything.
+       6. Pass this note to 7 friends who look as if they need luck.
+    """
+  expect game.play("who 6")
+    == "Unsent You wrote it. + Pass this note to 7 friends who look as if they need luck."
+}
+
+test "`replace` matches whole words in any capitals, and puts in the new one as it was typed" {
+  var game = Game.new(7)
+  _ = game.play("add charm Gold, gold and GOLD: a golden goose is gold's own fool")
+  shown = "Reworded 1 sentence. Your letter, in 15 words: 1. Love, love and love: a golden goose is love's own fool."
+  expect game.play("add warning Beware of the marigold|REPLACE Gold WITH love")
+    == "{shown} 2. Beware of the marigold."
+  expect game.play("replace marigold with Vicar") == "{shown} 2. Beware of the Vicar."
+  expect game.play("replace vicar with with|replace with with curé")
+    == "{shown} 2. Beware of the curé."
+}
+
+test "`replace` takes two words of letters" {
+  var game = Game.new(7)
+  rest = each(
+    "",
+    "gold",
+    "gold love",
+    "gold with",
+    "with love",
+    "gold by love",
+    "gold with true love",
+    "of gold with love",
+    "7 with 5",
+    "gold with l0ve",
+    "gold's with love",
+    "gold with love.",
+  )
+  expect game.play("{each("new", "sample")}|replace {rest}")
+    == "Give two words, as in `replace gold with love`."
+}
+
+test "`replace` is refused if the draft would read the same" {
+  var game = Game.new(7)
+  expect game.play("replace gold with love") == "That would change nothing."
+  _ = game.play("sample")
+  before = game
+  words = each("silver with tin", "gold with gold", "general with general", "friend with foe")
+  expect game.play("replace {words}") == "That would change nothing."
+  game.expect_same_as(before)
+}
+
+test "`replace` is refused first for an envelope or variant in view" {
+  var game = game_at(each(:studying, :borrowing))
+  expect game.play("replace {each("gold with love", "silver with tin", "")}")
+    == "Type `revise` to work on this copy, or `draft` to go back to yours."
+}
+
+test "blanks outlast `replace`, and a number's depends on its new noun" {
+  var game = Game.new(7)
+  expect game.play("sample|replace Alvarez with Ahab|edit 1").ends_with("What name? [Captain Ahab]")
+  expect game.play("") == "What place? [Venezuela]"
+  expect game.play("|replace friends with neighbors|edit 6")
+    == "It has no blanks. Rewrite it with `edit 6 YOUR WORDS`."
+  expect game.play("replace times with years|edit 2").ends_with("How many years? [9]")
+  expect game.play("12").contains("2. These words have been round the world 12 years, and never")
+  expect game.play("replace neighbors with friends|edit 6").ends_with("How many friends? [7]")
+}
+
+test "a copyist can still drop a flourish after `replace`" {
+  var game = Game.new(7)
+  expect game.printed("sample|replace gold with silver|send|wait|read|who 1") == """
+    Day 1   You wrote it.
+            + A purse of silver will be yours within 4 days, whether you deserve
+              it or not.
+    Day 5   Enoch Larkin ran out of patience, and shortened it.
+            - A purse of silver will be yours within 4 days, whether you deserve
+              it or not.
+            + A purse of silver will be yours within 4 days.
+    """
+}
+
+test "a replacement is the player's own rewording" {
+  var game = Game.new(7)
+  expect game.play("sample|send|wait|wait|read 2|revise|replace wulsh with Walsh")
+    .starts_with("Reworded 1 sentence. Your letter, in 130 words:")
+
+  rest = "who thought it all a joke, broke the chain and lost everything."
+  reworded = "You reworded it. - General Wulsh, {rest} + General Walsh, {rest}"
+  for line in ["who 7", "history"] { expect game.play(line).ends_with("Unsent {reworded}") }
+  expect game.play("send|who 7").ends_with("Day 26 {reworded}")
+  expect game.play("compare 2 with letter 2")
+    == [
+      "Last common ancestor: envelope 2. Sentences alike: 8.",
+      "A: General Wulsh, {rest} B: General Walsh, {rest} [You]",
+    ].join(" ")
+}
+
+test "a sentence that reads the same is neither counted nor credited" {
+  var game = Game.new(7)
+  expect game.play("add charm gold is good|add charm Go for gold|send|replace gold with Gold")
+    == "Reworded 1 sentence. Your letter, in 6 words: 1. Gold is good. 2. Go for Gold."
+  expect game.play("who 1") == "Day 1 You wrote it. + Gold is good."
+}
+
+test "a replacement that's undone is no change" {
+  var game = Game.new(7)
+  expect game.play("sample|send|replace general with Major|replace major with general")
+    .starts_with("Reworded 1 sentence.")
+  expect game.play("history") == "It passed through these hands: You."
+}
+
+test "`replace` can't change what a testimonial says happened, or to whom" {
+  var game = Game.new(7)
+  expect game.play("sample|replace {each("goose", "myself", "conclusions")} with never")
+    == "That would change nothing."
+
+  _ = game.play("send|wait|wait|revise 2")
+  for word in ["goose", "Silas", "teacher", "barley", "before"] {
+    expect game.play("replace {word} with Ada") == "That would change nothing."
+  }
+
+  reply = game.play("replace letter with note")
+  expect reply.starts_with("Reworded 1 sentence.") and reply.contains("Pass this note")
+  expect reply.count("this letter came") == 3
+}
+
+test "the place in the player's own testimonial can be replaced, until it's sent" {
+  var game = Game.new(7)
+  expect game.play("add t2|Goose Green||replace goose with Swan").ends_with(
+    "1. I write from Swan Green to swear that I was cured of hiccups by a passing goose."
+  )
+  expect game.play("send|replace swan with Duck") == "That would change nothing."
+}
+
+test "`help` lists `replace`" {
+  expect Game.new(1).respond("help").any(line => line.starts_with("  replace OLD with NEW  change"))
 }

@@ -96,6 +96,16 @@ fn Game.reword(edit self, typed: Str, edit page: Page) {
   @show_progress(edit page)
 }
 
+fn Game.replace_word(edit self, typed: Str, edit page: Page) {
+  proved require not @desk.is_asking()
+
+  wanted = replacement.parse(typed)
+    else fail Refusal { message: "Give two words, as in `replace gold with love`." }
+  count = @desk.replace_word(wanted)
+  page.say("Reworded {count.with_noun("sentence")}.")
+  @show_draft(edit page)
+}
+
 fn Game.show_progress(edit self, edit page: Page) {
   if @desk.is_asking() {
     page.say("Fill in each blank. An empty line takes the [suggestion], and `cancel` stops.")

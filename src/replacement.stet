@@ -5,6 +5,15 @@ import ./sentence { Phrase }
 
 pub data Replacement { old_word: Text, new_word: Text }
 
+// Reads "OLD with NEW".
+pub fn parse(typed: Str) -> Replacement? {
+  [old_word, joint, new_word] = typed.words().list() else return none
+  is_valid = joint.equals_no_case_ascii("with")
+    and old_word.chars.all(unicode.is_letter)
+    and new_word.chars.all(unicode.is_letter)
+  if is_valid { Replacement { old_word, new_word } } else { none }
+}
+
 // Anything but a letter or a digit ends a word.
 fn is_in_word(char: Char) -> Bool { unicode.is_letter(char) or unicode.is_digit(char) }
 
