@@ -1,3 +1,5 @@
+import ./sentence { Phrase, Sentence, capitalized }
+
 // Types each of the lines between the bars, and returns the last reply without its line breaks.
 fn Game.play(edit self, lines: Str) -> Text {
   var reply = List<Text>()
@@ -283,6 +285,7 @@ table Revision | lines: Str {
   add          | "add p2|||move 1 2"
   testify      | "add t1|1"
   repeat       | "add charm Hurry|add charm Hurry"
+  replace      | "replace letter with note|replace a with A|replace friends with people"
 }
 
 // Sends the sample, and on day 45 revises the first return and sends that.
@@ -1331,4 +1334,105 @@ test "the place in the player's own testimonial can be replaced, until it's sent
 
 test "`help` lists `replace`" {
   expect Game.new(1).respond("help").any(line => line.starts_with("  replace OLD with NEW  change"))
+}
+
+// A plain model of `replace`, which goes through the text on the page a character at a time.
+fn plainly_replaced(text: Str, old_word: Str, new_word: Str) -> Text {
+  var written = "", word = ""
+  for char in "{text} ".chars {
+    if unicode.is_letter(char) or unicode.is_digit(char) {
+      word.push_char(char)
+    } else {
+      written.add(if unicode.lower(word) == unicode.lower(old_word) { new_word } else { word[..] })
+      written.push_char(char)
+      word = ""
+    }
+  }
+
+  written.trim_suffix(" ")
+}
+
+// A sentence's details and asides, with their words put through the model.
+fn plain_parts(written: Sentence, old_word: Str, new_word: Str) -> List<Phrase> {
+  written.phrases.filter_map(phrase => match phrase {
+    :detail(topic, text) => Phrase.detail(topic, plainly_replaced(text, old_word, new_word))
+    :aside(text) => Phrase.aside(plainly_replaced(text, old_word, new_word))
+    :fixed(_) | :amount(_, _) => none
+  })
+}
+
+fn Game.expect_true_replacement(edit self, old_word: Str, new_word: Str) {
+  before = self
+  reply = @play("replace {old_word} with {new_word}")
+  expect @desk.draft.map(now => (now.id, now.kind))
+    == before.desk.draft.map(was => (was.id, was.kind))
+
+  var count = 0
+  for at, was in before.desk.draft {
+    now = @desk.draft[at]
+    text = capitalized(plainly_replaced(was.text(), old_word, new_word))
+    if was.kind is :testimonial or text == was.text() {
+      expect now == was
+      continue
+    }
+
+    count += 1
+    expect now.text() == text
+    parent = @world.archive.sentences_of(@desk.parent).first_where(other => other.id == now.id)
+    if parent is some(inherited) and inherited.text() == text {
+      expect now == inherited
+    } else {
+      expect now.phrases.filter(phrase => phrase is :detail(_, _) | :aside(_))
+        == plain_parts(was, old_word, new_word)
+    }
+  }
+
+  expect reply == match count {
+    0 => "That would change nothing."
+    1 => "Reworded 1 sentence. {@play("draft")}"
+    else => "Reworded {count} sentences. {@play("draft")}"
+  }
+
+  @expect_same_world_as(before)
+}
+
+const spare_words: List<Text> = [
+  "a", "A", "and", "day", "days", "Days", "friends", "gold", "é", "É",
+]
+
+test "`replace` agrees with a plain model, for every word of a return and of every form" {
+  var start = Game.new(7)
+  _ = start.play("sample|send|wait|wait|revise 2")
+  for form in forms.catalog.filter(form => form.kind is not :testimonial) {
+    _ = start.play("add {form.code}|||")
+  }
+
+  page = wording(start.desk.draft).join(" ")
+  new_word = each("days", "Zeal")
+  for word in Set.of(unicode.split_where(page, char => not unicode.is_letter(char))) {
+    if word.is_empty() { continue }
+    var game = copy start
+    game.expect_true_replacement(word, new_word)
+  }
+}
+
+type Swaps = List<(u8, u8)> where it.size <= 8
+
+test "`replace` agrees with a plain model, time after time, in any own words" (
+  picks: List<u8>,
+  other: Text,
+  swaps: Swaps,
+) {
+  pieces = spare_words + [" ", " ", " 1 day", " 2 days", " 7 ", "2", "'", ", and ", other]
+  own = picks.map(at => pieces[Int(at) % pieces.size]).join("")
+  var game = Game.new(7)
+  _ = game.play("sample")
+  for line in ["add charm {own}", "send", "add promise {own}"] { _ = game.respond(line) }
+
+  for (from, to) in swaps {
+    game.expect_true_replacement(
+      spare_words[Int(from) % spare_words.size],
+      spare_words[Int(to) % spare_words.size],
+    )
+  }
 }
