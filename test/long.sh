@@ -1,7 +1,7 @@
 #!/bin/sh
 # Plays a game of several years, and sends a letter of a few hundred sentences, and a sentence of
 # 100,000 clauses. Then it follows a chain through 1,000 hands, and a letter through
-# 2,000 revisions.
+# 2,000 revisions. Last, it replaces a word in 1,000 sentences, and 100,000 times in one.
 set -eu
 
 repeat() {
@@ -54,3 +54,13 @@ grep -q 'Last common ancestor: letter 1.' dynasty
 } | "$PROGRAM" --seed 2 > revisions
 grep -q 'Letter 2000, day 1, from letter 1999: 0 descendants.' revisions
 test "$(sed -n '/^A: Tails/,$p' revisions | grep -o You | wc -l)" -eq 1999
+
+{
+  repeat 1000 'add promise Gold will come in 3 days, and gold soon after'
+  printf 'add instruction '
+  repeat 100000 'send 9 neighbors gold' | tr '\n' ' '
+  printf '\nsend Ada\nreplace neighbors with friends\nreplace gold with love\n'
+} | "$PROGRAM" --seed 2 | sed -n '/^Reworded 1,001 sentences/,$p' > replaced
+test "$(grep -c 'Love will come in 3 days, and love soon after' replaced)" -eq 1000
+test "$(grep -o friends replaced | wc -l)" -eq 100000
+test "$(grep -o love replaced | wc -l)" -eq 101000
