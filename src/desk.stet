@@ -82,8 +82,46 @@ pub fn Desk.reword(edit self, at: Size, text: Str) {
 pub fn Desk.replace_word(edit self, wanted: Replacement) -> Int {
   proved require not @is_asking()
 
+  claim if fails { identical(self, old self) }
+  claim every diary: List<Luck> {
+    if (old self).is_true_to(diary) { @is_true_to(diary) }
+  }
+
+  // No sentence is added, dropped or moved.
+  claim @draft.size == old @draft.size and every at, was in old @draft { @draft[at].id == was.id }
+
+  // Each is untouched or reads differently, so the player is never credited with a hidden change.
+  claim every at, was in old @draft { is_plain_rewording(was, @draft[at], @inherited) }
+
+  // It counts those that read differently, and is refused if there are none.
+  claim if succeeds {
+    result > 0 and result == count_reworded(old @draft, @draft, @draft.size)
+  }
+
+  // No sentence is passed over, unless it's a testimonial.
+  claim every at, was in old @draft {
+    if was.kind is not :testimonial {
+      @draft[at].text() == Sentence { ..was, phrases: wanted.in_phrases(was.phrases) }.text()
+    }
+  }
+
+  // The parent's testimonials keep every word.
+  claim every at, was in old @draft {
+    if was.kind is :testimonial and has_id(@inherited, was.id) { @draft[at] == was }
+  }
+
+  spec before = self
   var count = 0
   for at in 0..@draft.size {
+    invariant identical(self, Desk { ..before, draft: @draft }) and @draft.size == before.draft.size
+    invariant every later in at..@draft.size { @draft[later] == before.draft[later] }
+    invariant every done in 0..at {
+      is_plain_rewording(before.draft[done], @draft[done], @inherited)
+    }
+
+    invariant count == count_reworded(before.draft, @draft, at)
+    invariant if count == 0 { @draft == before.draft }
+
     reworded = Sentence { ..@draft[at], phrases: @phrases_after(wanted, @draft[at]) }
 
     // Phrases can differ and read the same, as when the first word is given its capital.

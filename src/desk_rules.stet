@@ -44,6 +44,20 @@ spec fn fills(phrase: Phrase, blank: Phrase) -> Bool {
   }
 }
 
+// A sentence that was touched reads differently. If it now reads as the parent's, it is the
+// parent's.
+spec fn is_plain_rewording(was: Sentence, now: Sentence, inherited: [Sentence]) -> Bool {
+  now == was
+    or (now.id == was.id and now.text() != was.text() and every other in inherited {
+      if other.id == now.id and other.text() == now.text() { now == other }
+    })
+}
+
+// How many of the first `size` sentences read differently.
+spec fn count_reworded(before: [Sentence], after: [Sentence], size: Int) -> Int {
+  range_list(0, size).count(at => before.get(at)?.text() != after.get(at)?.text())
+}
+
 // The desk was set from one of these copies, or from a blank page.
 pub spec fn Desk.is_set_from(self, copies: [Letter]) -> Bool {
   (if @parent is some(parent) { parent < copies.size })

@@ -118,6 +118,9 @@ fn Game.run(edit self, verb: Command, rest: Str, edit page: Page) {
   // Going back changes nothing in the town, or in any posted copy.
   claim if verb is :new | :sample | :revise | :back { identical(@world, old @world) }
 
+  // Nor does replacing a word.
+  claim if verb is :replace { identical(@world, old @world) }
+
   // Nor does collecting, and only that changes the variants.
   claim if verb is :collect {
     identical(@world, old @world) and identical(@desk, old @desk)

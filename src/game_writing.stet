@@ -99,6 +99,8 @@ fn Game.reword(edit self, typed: Str, edit page: Page) {
 fn Game.replace_word(edit self, typed: Str, edit page: Page) {
   proved require not @desk.is_asking()
 
+  claim if fails { identical(self, old self) }
+
   wanted = replacement.parse(typed)
     else fail Refusal { message: "Give two words, as in `replace gold with love`." }
   count = @desk.replace_word(wanted)

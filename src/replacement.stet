@@ -33,6 +33,14 @@ pub fn Replacement.in_text(self, text: Str) -> Text {
 // Details and asides stay what they are. The words between them are read again as the player's own,
 // since a new noun can make an amount, or unmake one.
 pub fn Replacement.in_phrases(self, phrases: [Phrase]) -> List<Phrase> {
+  claim every phrase in phrases {
+    match phrase {
+      :detail(topic, text) => result.has(:detail(topic, @in_text(text)))
+      :aside(text) => result.has(:aside(@in_text(text)))
+      :fixed(_) | :amount(_, _) => true
+    }
+  }
+
   var written = List<Phrase>(), between = ""
   for phrase in phrases {
     kept: Phrase = match phrase {
