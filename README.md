@@ -26,6 +26,7 @@ Then `who 4` tells you that Enoch Larkin ran out of patience, and shortened it.
 | To | Type |
 |-|-|
 | Write | `sample`, `new`, `forms`, `add p1`, `add warning Beware of geese`, `edit 1`, `cut 2`, `move 3 1`, `draft` |
+| Change a word throughout | `replace gold with love` |
 | Go back to a draft, or a letter that you sent | `back`, `revise letter 1` |
 | Post | `send`, `send Ada, Hugo`, `wait`, `wait 10` |
 | Study what comes back | `mailbox`, `read`, `who 1`, `history`, `notebook`, `revise` |
@@ -43,6 +44,18 @@ many copies. A letter that spreads too well can tire the whole town at once, and
 
 A testimonial is about luck that its writer had, and that goes for you too: you pick from your own.
 Boasts that you type elsewhere, in another blank or a sentence of your own, aren't checked.
+
+## Replacing a word
+`replace OLD with NEW` rewords every sentence of your draft that has the word OLD, and says how many
+now read differently. `who`, `history` and `compare` show it as your own rewording.
+
+- OLD and NEW are one word each, of letters only. OLD matches whole words, whatever their capitals.
+  Anything but a letter or digit ends a word, so "gold" is in "gold's", but not in "golden".
+- NEW goes in as you typed it, though a sentence still begins with a capital.
+- Blanks stay blanks, and copyists can still drop a flourish. A number and its new noun are read as
+  if you'd typed them, so "9 years" is a blank, and "7 neighbors" isn't.
+- Testimonials are passed over, since a new word could tell of luck that nobody had. Only the place
+  that you filled in, in one that you haven't sent yet, can change.
 
 ## Fieldwork
 A copy is named `envelope N` (or just N), `variant N` or `letter N`. `revise` and `compare` take all
@@ -162,6 +175,14 @@ only tested.
 - `revise letter N` gives you your letter N as you sent it, and the revision descends from it.
 - None of these changes anything in the town, or in any posted copy.
 
+**Replacing a word**
+- `replace` never adds, drops or moves a sentence, and changes nothing in the town.
+- Each sentence is either untouched or reads differently, and the count is of those that do. One
+  that's reworded to read as the parent's did is no longer a change.
+- A testimonial that the draft inherited keeps every word.
+- Putting a word into a sentence loses none of its flourishes, or of its blanks other than numbers.
+  Which words are swapped is only tested.
+
 **Fieldwork**
 - A variant is the very copy that its lender posted last. It's never one that you already have as an
   envelope or a variant, and you get at most one a day.
@@ -196,13 +217,16 @@ only tested.
 - That a sentence is split into the right clauses and words, in order, that the lists of words are
   those above, and which words cancel a clause. The proofs about asking and the count take these as
   given. Tests compare the whole rule with a plain model.
+- That `replace` changes just the words that match, and all of them. Tests compare the draft and the
+  reply with a plain model, for every word of a long draft and for random words of your own. Its
+  refusals, what becomes of a number's blank and the place in your testimonial have examples.
 - That `who` and `history` say the same of a draft after `back` as they did before.
 - Which words sway a reader, and how much, how much work a count below 100 is, and what their
   patience and their last copy hide.
 - That only the testimonial forms have a blank for luck, and that `edit` refuses any testimonial.
 - That letters bring no luck, that a copyist's envelopes go to different friends, and that chains
   do spread and come back.
-- That no line crashes the game. Tests type random lines, and every command with 17 arguments,
+- That no line crashes the game. Tests type random lines, and every command with 18 arguments,
   while writing, answering, studying a return or a variant, and revising a return.
 
 ## What's checked at run time
