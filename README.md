@@ -180,8 +180,6 @@ only tested.
 - Each sentence is either untouched or reads differently, and the count is of those that do. One
   that's reworded to read as the parent's did is no longer a change.
 - A testimonial that the draft inherited keeps every word.
-- Putting a word into a sentence loses none of its flourishes, or of its blanks other than numbers.
-  Which words are swapped is only tested.
 
 **Fieldwork**
 - A variant is the very copy that its lender posted last. It's never one that you already have as an
@@ -217,9 +215,10 @@ only tested.
 - That a sentence is split into the right clauses and words, in order, that the lists of words are
   those above, and which words cancel a clause. The proofs about asking and the count take these as
   given. Tests compare the whole rule with a plain model.
-- That `replace` changes just the words that match, and all of them. Tests compare the draft and the
-  reply with a plain model, for every word of a long draft and for random words of your own. Its
-  refusals, what becomes of a number's blank and the place in your testimonial have examples.
+- That `replace` changes just the words that match, and all of them, and that the draft keeps its
+  blanks and flourishes. Tests compare the draft and the reply with a plain model, for every word of
+  a long draft and for random words of your own. Its refusals, what becomes of a number's blank and
+  the place in your testimonial have examples.
 - That `who` and `history` say the same of a draft after `back` as they did before.
 - Which words sway a reader, and how much, how much work a count below 100 is, and what their
   patience and their last copy hide.
