@@ -124,23 +124,22 @@ These hold in every town, whatever you type, unless the game has crashed. That i
 only tested.
 
 **Credit**
-- Every sentence that was added, reworded or dropped on the way to a copy is credited to the
-  copyist of the copy where that happened. So is a new order, exactly when two sentences changed
-  places. Nobody is credited with anything else, and only a faithful copy has no changes.
+- Whoever makes a copy is credited with every sentence that they added, reworded or dropped, and
+  with a new order if two sentences changed places. Nobody is credited with anything else.
 - A sentence that a townsperson rewords always reads differently afterward.
 - A townsperson who is named on a copy read its parent that day, and chose to pass it on.
-- No two sentences of a letter share an id, and a new one never takes the id of one that was lost.
+- Each sentence has a history of its own. A new one never takes over that of one that was lost.
 - A copy never changes once it's posted. `send` files your draft, as it stands, as a new copy.
 
 **Testimonials**
-- A sentence that's handed down keeps its kind. A testimonial also keeps its words, whole or
-  without its asides.
+- A sentence that's handed down keeps its kind, so a promise never becomes a testimonial. A
+  testimonial also keeps its words, though it may lose its flourishes.
 - A townsperson adds nothing but a testimonial or one of their temper's postscripts. The testimonial
   gives their own name and trade, luck from their own diary that they'd had by then, and how long
   before or after the letter it came. It says nothing else.
 - A copyist whose luck came up to 7 days before the letter, or since, does add one.
 - A new testimonial in a letter that you send is one of the forms, with luck from your own diary.
-  Its other blanks are yours to fill.
+  What you type in its other blanks, or in another kind of sentence, isn't checked for boasts.
 - A diary is only added to, and only as a new day begins.
 
 **Readers**
@@ -151,13 +150,13 @@ only tested.
   is 0. Whether a clause is canceled depends on its own words alone.
 - Nobody takes their count from a number in a canceled clause.
 - The count is read from a letter's words by the rule above, and the last instruction with a count
-  wins. A reader who passes the letter on chooses to send that many, or 3 if there's no count, or
-  one for each friend if that's fewer.
-- That count is the work that a reader weighs against the letter's appeal, and nobody passes on a
-  letter whose count is 100 or more.
+  wins. A reader who passes the letter on chooses to send that many, or 3 if there's no count, but
+  never more than they have friends.
+- A reader weighs that same count against the letter's appeal, and nobody passes on a letter whose
+  count is 100 or more.
 - Nobody makes two copies less than 21 days apart, and nobody is weary for longer than that.
-- No copyist leaves out a sentence that asked for copies. When they choose what to shorten, they
-  leave it still asking, though perhaps not for the same count.
+- No copyist leaves out a sentence that asks for copies, or chooses to shorten it so that it no
+  longer asks. They may still change its count, or write over an instruction that's inside a blank.
 
 **The post**
 - A reader who passes a letter on makes one copy, and posts it exactly as many times as they chose
@@ -177,44 +176,48 @@ only tested.
 
 **Replacing a word**
 - `replace` never adds, drops or moves a sentence, and changes nothing in the town.
-- Each sentence is either untouched or reads differently, and the count is of those that do. One
-  that's reworded to read as the parent's did is no longer a change.
-- A testimonial that the draft inherited keeps every word.
+- It counts just the sentences that now read differently, and leaves the rest untouched.
+- A sentence that again reads as it did in the copy that you're revising is no longer a change.
+- A testimonial from that copy keeps every word.
 
 **Fieldwork**
 - A variant is the very copy that its lender posted last. It's never one that you already have as an
   envelope or a variant, and you get at most one a day.
 - Collecting changes nothing in the town, not even its dice, or in your draft. `family` and
   `compare` change nothing at all.
-- Each tree begins with its letter. Every row descends from each row that it stands under, and not
-  through another letter of yours.
-- A comparison starts from the two copies' last common ancestor, and there is one whenever they have
-  any ancestor in common. Only sentences that were handed down from one of its own are paired.
+- Each tree in `family` begins with its letter. Every row descends from each row that it stands
+  under, and not through another letter of yours.
+- `compare` finds two copies' last common ancestor, whenever they have one. It pairs two sentences
+  only if both were handed down from the same sentence of that ancestor.
 - Each sentence of either copy is in a pair that reads the same, or else is listed as a difference.
   The count of pairs that are alike is right, and no such pair is listed.
-- Each side of a difference has that copy's own sentence, or rightly has it as lost or not in this
-  branch. It names everyone who added, reworded or dropped it on that side since the ancestor, and
-  nobody else.
+- Each side of a difference gives that copy's sentence, or rightly says that it's lost or not in
+  this branch. It names everyone who added, reworded or dropped it on that side since the ancestor,
+  and nobody else.
 - A new order is reported exactly when two pairs have changed places.
 
 **Refusals**
 - A refused line changes nothing in the game.
 
 ## What's only tested
-- That a sentence's phrases are joined into the right text. The proofs about testimonials stop at
-  the phrases.
+- That a line is taken for the right command, and a name for the right person. That a command is
+  refused only when it should be, except for `back` and `revise letter N`, where that's proved.
+- That a sentence's blanks, flourishes and other words are joined into the right text. The proofs
+  about testimonials stop at those parts.
 - That `who` and `history` print the right credits, once each and oldest first. Tests compare all
   that they print with a plain model, in random towns. The other commands' output has examples.
 - That `family` and `compare` print those trees and comparisons, for the copies that you named.
   Which copies get a row, the order of the rows, and the counts of descendants. That differences and
   their names come in order, once each. Tests compare all that's printed with plain models, in
   random towns.
-- That only you ever change the order of sentences, and that `collect` refuses only when it should.
-- That each change is given the right motive, that copyists trim just what they chose to, and that
-  retyping a sentence's own words isn't counted as a change.
+- That only you ever change the order of sentences.
+- That copyists shorten just what they chose to, and post just what they wrote. The rules that a
+  rewording reads differently, and that an instruction is kept, depend on this.
+- That each change is given the right motive, and that retyping a sentence as it was isn't counted
+  as a change.
 - That a sentence is split into the right clauses and words, in order, that the lists of words are
-  those above, and which words cancel a clause. The proofs about asking and the count take these as
-  given. Tests compare the whole rule with a plain model.
+  those above, what each number is worth, and which words cancel a clause. The proofs about asking
+  and the count take these as given. Tests compare the whole rule with a plain model.
 - That `replace` changes just the words that match, and all of them, and that the draft keeps its
   blanks and flourishes. Tests compare the draft and the reply with a plain model, for every word of
   a long draft and for random words of your own. Its refusals, what becomes of a number's blank and
