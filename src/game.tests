@@ -1436,3 +1436,22 @@ test "`replace` agrees with a plain model, time after time, in any own words" (
     )
   }
 }
+
+test "someone who shortens a letter that's within their patience thought it wordy" {
+  var game = Game.new(19)
+  _ = game.play("add promise Gold and health will be yours today by heaven, and I swear it")
+  expect game.play("add instruction Send 5 copies").starts_with("Your letter, in 16 words:")
+  expect game.play("visit Ada").contains("patience for about 70 words")
+  expect game.play("send Ada|wait 9|collect Ada").ends_with("leveling. That makes 1 of 13.")
+
+  told = [
+    "Ada Dimmock thought it wordy, and shortened it.",
+    "- Gold and health will be yours today by heaven, and I swear it.",
+    "+ Gold and health will be yours today by heaven.",
+  ].join(" ")
+  for line in ["who 1", "history"] { expect game.play(line).ends_with("Day 3 {told}") }
+  expect game.play("notebook").starts_with(
+    "You've collected 1 of 13 ways that a letter changes. LEVELING: {told} (Not found yet. Try"
+  )
+  expect game.play("notebook").count("Not found yet") == 12
+}
