@@ -47,6 +47,8 @@ pub fn copy_out(
     }
   }
 
+  claim gives_true_reasons(result.motives, letter, copyist.reader.person.patience)
+
   // Nobody leaves out a sentence that asks for copies, for any reason.
   claim every sentence in letter {
     if reading.request_in(sentence.text()) is not none { has_id(result.sentences, sentence.id) }
@@ -124,6 +126,19 @@ pub spec fn is_handed_down(written: Sentence, letter: [Sentence]) -> Bool {
         or written.phrases == received.phrases.filter(phrase => phrase is not :aside(_)))
   }
 }
+
+// Nobody is said to run out of patience with a letter that was within it.
+pub spec fn gives_true_reasons(
+  motives: Map<SentenceId, Motive>,
+  letter: [Sentence],
+  patience: Int,
+) -> Bool {
+  every _, motive in motives {
+    if motive is :shortened { words_in(letter) > patience }
+  }
+}
+
+spec fn words_in(letter: [Sentence]) -> Int { letter.sum(sentence => word_count(sentence.text())) }
 
 spec fn is_own_addition(written: Sentence, copyist: Copyist, generation: Int) -> Bool {
   person = copyist.reader.person

@@ -88,6 +88,39 @@ test "in any town, each change shows on the page, and fits its motive and its co
   }
 }
 
+test "in any town, patience is blamed only for a copy that was too long for it" (
+  seed: Int,
+  padding: u8,
+) {
+  // Everyone has patience for 50 to 150 words, and this letter has 31 to 158.
+  var world = World.new(seed)
+  padded = [line(9, "tra" + " la".repeat(Int(padding) / 2))] + catching_letter()
+  world.send(none, padded, world.town.everyone())
+  while world.day < 30 { world.next_day() }
+
+  for seen in world.readings {
+    if seen.verdict == :drops(:too_long) { expect world.is_too_long(seen.copy_id, seen.reader) }
+  }
+
+  for letter in world.archive.copies {
+    (:townsperson(copyist), some(parent)) = (letter.copyist, letter.parent) else continue
+    for _, motive in letter.motives {
+      if motive.deed.contains("shortened") {
+        expect motive.deed
+          == if world.is_too_long(parent, copyist) {
+            "ran out of patience, and shortened it"
+          } else {
+            "thought it wordy, and shortened it"
+          }
+      }
+    }
+  }
+}
+
+fn World.is_too_long(self, id: CopyId, reader: PersonId) -> Bool {
+  wording(@archive.sentences_of(id)).join(" ").words().count() > @town.people[reader].patience
+}
+
 test "each copy was made by one person, who had read its parent and chosen to pass it on" {
   world = played(each(1..=3))
   passes = world.readings.filter(reading => reading.verdict is :passes(_, _))
