@@ -30,6 +30,7 @@
     `compare` change nothing, not even what's in view.
 16. `replace` changes only words that match, and never adds, drops or moves a sentence.
 17. `who`, `history` and `compare` treat a replacement as my own rewording.
+18. Nobody is said to run out of patience with a letter that was within it.
 
 ## Other rules
 - A reader's choice has no dice in it. It follows from the text, who they are and their own past.

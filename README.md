@@ -21,7 +21,8 @@ Leave out `--seed` for a new town. Type `sample`, `send`, `wait` and `read`, one
     ~  5. Pass this letter to 11 friends who look as if they need luck.
     +  6. P.S. The whole town is talking of it.
 
-Then `who 4` tells you that Enoch Larkin ran out of patience, and shortened it.
+Then `who 4` tells you that Enoch Larkin ran out of patience, and shortened it. That's said only if
+the copy that reached him had more words than his patience. Otherwise he "thought it wordy".
 
 | To | Type |
 |-|-|
@@ -127,6 +128,8 @@ only tested.
 - Whoever makes a copy is credited with every sentence that they added, reworded or dropped, and
   with a new order if two sentences changed places. Nobody is credited with anything else.
 - A sentence that a townsperson rewords always reads differently afterward.
+- A copyist's motive for shortening is that they ran out of patience only if their copy had more
+  words than their patience, and that they thought it wordy only if it didn't.
 - A townsperson who is named on a copy read its parent that day, and chose to pass it on.
 - Each sentence has a history of its own. A new one never takes over that of one that was lost.
 - A copy never changes once it's posted. `send` files your draft, as it stands, as a new copy.
@@ -213,8 +216,10 @@ only tested.
 - That only you ever change the order of sentences.
 - That copyists shorten just what they chose to, and post just what they wrote. The rules that a
   rewording reads differently, and that an instruction is kept, depend on this.
-- That each change is given the right motive, and that retyping a sentence as it was isn't counted
-  as a change.
+- That each change is given the right motive, apart from the choice between those two for
+  shortening, and that the motive is filed with the copy and printed. That retyping a sentence as it
+  was isn't counted as a change.
+- That a reader who drops a letter "lost patience before the end" only if it was too long for them.
 - That a sentence is split into the right clauses and words, in order, that the lists of words are
   those above, what each number is worth, and which words cancel a clause. The proofs about asking
   and the count take these as given. Tests compare the whole rule with a plain model.

@@ -6,6 +6,7 @@ import ./quirks
 import ./reading { Reader }
 import ./sentence {
   Phrase, Sentence, SentenceId, has_distinct_ids, has_id, has_sound_ids, is_older_than, word_count,
+  wording,
 }
 import ./town { Temper }
 
@@ -59,10 +60,12 @@ pub fn copy_out(
   }
 
   var sentences = List<Sentence>(), motives = Map<SentenceId, Motive>()
+  is_too_long = wording(letter).sum(text => word_count(text)) > copyist.reader.person.patience
   trims = plan_trims(copyist.reader, letter, edit rng)
   for at, sentence in letter {
     invariant every written in sentences { has_id(letter[..at], written.id) }
     invariant if has_distinct_ids(letter) { has_distinct_ids(sentences) }
+    invariant gives_true_reasons(motives, letter, copyist.reader.person.patience)
     invariant every done in letter[..at] {
       if reading.request_in(done.text()) is not none { has_id(sentences, done.id) }
     }
@@ -71,7 +74,7 @@ pub fn copy_out(
       :skip => motives[sentence.id] = :skipped
       :shorten => {
         sentences.push(Sentence { ..sentence, phrases: sentence.gist() })
-        motives[sentence.id] = :shortened
+        motives[sentence.id] = if is_too_long { :shortened } else { :tightened }
       }
       // Retelling a testimonial would make it tell of luck that nobody had.
       :keep if sentence.kind is :testimonial => sentences.push(sentence)
@@ -127,18 +130,19 @@ pub spec fn is_handed_down(written: Sentence, letter: [Sentence]) -> Bool {
   }
 }
 
-// Nobody is said to run out of patience with a letter that was within it.
-pub spec fn gives_true_reasons(
+// Nobody is said to run out of patience with a letter that was within it, or to have only thought
+// it wordy when it wasn't.
+spec fn gives_true_reasons(
   motives: Map<SentenceId, Motive>,
   letter: [Sentence],
   patience: Int,
 ) -> Bool {
   every _, motive in motives {
-    if motive is :shortened { words_in(letter) > patience }
+    if motive is :shortened | :tightened { (motive is :shortened) == (words_in(letter) > patience) }
   }
 }
 
-spec fn words_in(letter: [Sentence]) -> Int { letter.sum(sentence => word_count(sentence.text())) }
+spec fn words_in(letter: [Sentence]) -> Int { wording(letter).sum(text => word_count(text)) }
 
 spec fn is_own_addition(written: Sentence, copyist: Copyist, generation: Int) -> Bool {
   person = copyist.reader.person

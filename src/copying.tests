@@ -34,6 +34,13 @@ test "shortening drops the asides" {
   expect transcript.motives.get(long.id) == :shortened
 }
 
+test "patience is blamed for a letter that's one word over it, and not for one that just fits" {
+  (patience, motive) = each((4, Motive.shortened), (5, Motive.tightened))
+  long = Sentence { ..line(1, ""), phrases: [:fixed("it rains"), :aside(", as so often")] }
+  given = List.filled_by(200, seed => copied([long], seed, patience).motives.get(long.id))
+  expect Set.of(given.filter_map(why => why).filter(why => why is not :skipped)).keys() == [motive]
+}
+
 test "an afterthought is kept if it's all that asks for copies" (seed: Int) {
   hasty = Sentence { ..line(1, ""), phrases: forms.own_words("Be quick, and send 5 copies") }
   transcript = copied([hasty], seed, patience: 0, temper: :kindly)

@@ -352,6 +352,7 @@ test "the notebook fills from mail that's opened, and can be completed" {
   }
 
   expect not game.play("notebook").contains("Not found yet")
+  expect game.play("notebook").contains("QUOTA DECAY: ")
 }
 
 table Word    | text: Str {
@@ -1454,4 +1455,15 @@ test "someone who shortens a letter that's within their patience thought it word
     "You've collected 1 of 13 ways that a letter changes. LEVELING: {told} (Not found yet. Try"
   )
   expect game.play("notebook").count("Not found yet") == 12
+}
+
+test "the notebook has one specimen of leveling, with the reason that its copyist had" (seed: Int) {
+  var game = fieldwork_game(seed, [])
+  told = game.variants.flat_map(id => game.told_of(id))
+  shown = game.play("notebook")
+  expect shown.contains(" of 13 ways") and shown.count("shortened it") <= 1
+  if told.first_where(entry => entry.text.contains("shortened it")) is some(first) {
+    (_, without_day) = first_word(first_word(first.text).1)
+    expect shown.contains("LEVELING: {without_day}")
+  }
 }

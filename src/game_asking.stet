@@ -54,7 +54,7 @@ fn show_change(change: Change, edit page: Page) {
 }
 
 fn Game.collect_specimens(edit self, id: CopyId, edit page: Page) {
-  found = @notebook.collect(@world.archive, id).map(motive => "{notebook.term(motive)}")
+  found = @notebook.collect(@world.archive, id).map(term => term.label())
   if found.is_empty() { return }
   page.say("New in your `notebook`: {listed(found)}. That makes {@notebook.progress()}.")
   if @notebook.is_complete() {
@@ -67,12 +67,12 @@ fn Game.collect_specimens(edit self, id: CopyId, edit page: Page) {
 
 fn Game.show_notebook(self, edit page: Page) {
   page.say("You've collected {@notebook.progress()} ways that a letter changes.")
-  for motive in archive.Motive.all {
-    if @notebook.specimens.get(motive) is some(credit) {
-      page.say("{notebook.term(motive).upper_ascii()}: {@name_of(credit.copyist)} {motive.deed}.")
+  for term in notebook.Term.all {
+    if @notebook.specimens.get(term) is some(notebook.Specimen { credit, motive }) {
+      page.say("{term.label().upper_ascii()}: {@name_of(credit.copyist)} {motive.deed}.")
       show_change(credit.change, edit page)
     } else {
-      page.say("(Not found yet. {notebook.hint(motive)})")
+      page.say("(Not found yet. {term.hint})")
     }
   }
 }
