@@ -1467,3 +1467,32 @@ test "the notebook has one specimen of leveling, with the reason that its copyis
     expect shown.contains("LEVELING: {without_day}")
   }
 }
+
+test "a copyist skips a dull sentence that she had only shortened, and keeps what moved her" {
+  var game = Game.new(228)
+  expect game.play("sample|send Ada|wait 9").contains("it spoke of the very thing they hope for")
+  expect game.printed("collect Ada") == """
+    Ada Jessop lends you variant 1.
+    Day 6, from Ada Jessop: your letter 1, after 1 copyist.
+
+    ~  1. These words have been round the world 9 times.
+       2. A purse of gold will be yours within 4 days, whether you deserve it or
+          not.
+    ~  3. I myself fell off a ladder and got up in perfect health.
+    ~  4. Pass this letter to 7 friends.
+
+    (~ reworded, + new, 2 sentences lost.) Try `who 1`, `history` or `revise`.
+    New in your `notebook`: leveling and omission. That makes 2 of 13.
+    """
+
+  told = game.play("history")
+  expect told.count("Day 6 Ada Jessop ran out of patience, and shortened it.") == 3
+  expect told.ends_with(
+    [
+      "Day 6 Ada Jessop found it dull, and skipped it.",
+      "- This letter was begun by Captain Alvarez in Venezuela.",
+      "Day 6 Ada Jessop found it dull, and skipped it.",
+      "- General Walsh, who thought it all a joke, broke the chain and lost everything.",
+    ].join(" ")
+  )
+}
