@@ -182,6 +182,15 @@ fn plan_trims(reader: Reader, letter: [Sentence], edit rng: Rng) -> List<Trim> {
     if result[at] is :shorten { short_text(sentence) != sentence.text() }
   }
 
+  // Nobody skips a sentence while keeping a duller one that asks for nothing.
+  claim every at, sentence in letter {
+    every other_at, other in letter {
+      if result[at] is :skip and is_better_skipped(reader, other.text(), sentence.text()) {
+        result[other_at] is :skip
+      }
+    }
+  }
+
   texts = letter.map(sentence => sentence.text())
   interests = texts.map(text => reading.interest(reader, text))
   var dullest_first = List.filled_by(letter.size, at => at)
@@ -206,6 +215,11 @@ fn plan_trims(reader: Reader, letter: [Sentence], edit rng: Rng) -> List<Trim> {
   }
 
   trims
+}
+
+spec fn is_better_skipped(reader: Reader, text: Text, than: Text) -> Bool {
+  reading.interest(reader, text) < reading.interest(reader, than)
+    and reading.request_in(text) is none
 }
 
 fn short_text(sentence: Sentence) -> Text {

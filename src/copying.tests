@@ -27,6 +27,47 @@ test "the dull part goes first, and the instruction never does" (seed: Int) {
   expect copied(letter, seed, patience: 0).survivors() == [3]
 }
 
+// Words of every degree of interest to Ada, whatever her temper.
+table Clause | text: Str {
+  idle       | "it is raining hard"
+  brief      | "well"
+  hopeful    | "gold will come"
+  sworn      | "I swear that it works"
+  holy       | "heaven bless you"
+  dire       | "beware of the geese"
+  asking     | "send 5 copies"
+}
+
+type Outline = List<(Clause, Clause?)> where it.size <= 10
+
+// Each sentence is a clause, and perhaps another as its flourish.
+fn letter_of(outline: Outline) -> List<Sentence> {
+  List.filled_by(outline.size, at => {
+    (main, flourish) = outline[at]
+    var written = line(at, main.text)
+    if flourish is some(clause) { written.phrases.push(:aside(", and {clause.text}")) }
+    written
+  })
+}
+
+test "nobody skips a sentence as dull, and keeps a duller one that asks for nothing" (
+  outline: Outline,
+  seed: Int,
+  temper: Temper,
+) {
+  letter = letter_of(outline)
+  reader = Reader { person: ada(temper) }
+  for patience in 0..60 by 6 {
+    transcript = copied(letter, seed, patience, temper)
+    for skipped in letter.filter(sentence => transcript.motives.get(sentence.id) == :skipped) {
+      for kept in letter.filter(sentence => transcript.survivors().has(sentence.id.serial)) {
+        expect reading.request_in(kept.text()) is not none
+          or reading.interest(reader, kept.text()) >= reading.interest(reader, skipped.text())
+      }
+    }
+  }
+}
+
 test "shortening drops the asides" {
   long = Sentence { ..line(1, ""), phrases: [:fixed("it rains"), :aside(", as so often")] }
   transcript = copied([long], 2, patience: 2)
