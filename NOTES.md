@@ -31,6 +31,7 @@
 16. `replace` changes only words that match, and never adds, drops or moves a sentence.
 17. `who`, `history` and `compare` treat a replacement as my own rewording.
 18. Nobody is said to run out of patience with a letter that was within it.
+19. Nobody skips a sentence as dull while keeping a duller one that asks for nothing.
 
 ## Other rules
 - A reader's choice has no dice in it. It follows from the text, who they are and their own past.
@@ -46,6 +47,9 @@
   comes the day that it's posted.
 - Letters never bring luck. But luck from up to 7 days before a letter came, or while it waited,
   makes its reader keener, and they add a testimonial if they copy it.
+- Copyists trim from the dullest sentence up. Before skipping one, they skip the strictly duller
+  ones that they had only shortened, in the same order, until the letter fits. If it then fits, they
+  keep this one, and may retell it. A sentence is judged dull, or to ask, as it reached them.
 - Copyists never leave out a sentence that asks for copies, or shorten it so that it no longer asks.
   They may shorten or skip a testimonial. A skeptic may strike out any other origin or charm.
 - Shortening may cut an instruction's count, so "Pass this on, and make 5 copies" may become "Pass

@@ -160,6 +160,7 @@ only tested.
 - Nobody makes two copies less than 21 days apart, and nobody is weary for longer than that.
 - No copyist leaves out a sentence that asks for copies, or chooses to shorten it so that it no
   longer asks. They may still change its count, or write over an instruction that's inside a blank.
+- No copyist chooses to skip a sentence as dull while keeping a duller one that asks for nothing.
 
 **The post**
 - A reader who passes a letter on makes one copy, and posts it exactly as many times as they chose
@@ -214,8 +215,9 @@ only tested.
   their names come in order, once each. Tests compare all that's printed with plain models, in
   random towns.
 - That only you ever change the order of sentences.
-- That copyists shorten just what they chose to, and post just what they wrote. The rules that a
-  rewording reads differently, and that an instruction is kept, depend on this.
+- That copyists shorten and skip just what they chose to, and post just what they wrote. The rules
+  that a rewording reads differently, that an instruction is kept, and that the duller sentence goes
+  first, depend on this. That they skip no more than it takes to fit their patience.
 - That each change is given the right motive, apart from the choice between those two for
   shortening, and that the motive is filed with the copy and printed. That retyping a sentence as it
   was isn't counted as a change.

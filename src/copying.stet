@@ -10,6 +10,8 @@ import ./sentence {
 }
 import ./town { Temper }
 
+part proofs/copying
+
 pub data Copyist {
   reader: Reader,
   diary: List<Luck>,  // All the luck that they've had so far.
@@ -199,7 +201,12 @@ fn plan_trims(reader: Reader, letter: [Sentence], edit rng: Rng) -> List<Trim> {
 
   var trims = List.filled(letter.size, Trim.keep)
   var excess = texts.sum(text => word_count(text)) - reader.person.patience
-  for at in dullest_first {
+  var reconsidered = 0  // How many of the dullest have had a second look.
+  proof permutation_distinct(dullest_first, range_list(0, letter.size), at => at)
+  for rank, at in dullest_first {
+    invariant is_trimmed_in_order(dullest_first, trims, texts, rank, reconsidered, excess)
+    invariant skips_only_the_dullest(dullest_first, trims, interests, reconsidered)
+
     words = word_count(texts[at])
     short = short_text(letter[at])
     saving = words - word_count(short)
@@ -209,8 +216,23 @@ fn plan_trims(reader: Reader, letter: [Sentence], edit rng: Rng) -> List<Trim> {
       trims[at] = :shorten
       excess -= saving
     } else if excess > 0 and reading.request_in(texts[at]) is none {
-      trims[at] = :skip
-      excess -= words
+      // Any duller sentences that were only shortened go first.
+      while excess > 0 and interests[dullest_first[reconsidered]] < interests[at] {
+        invariant is_trimmed_in_order(dullest_first, trims, texts, rank, reconsidered, excess)
+        invariant skips_only_the_dullest(dullest_first, trims, interests, reconsidered)
+
+        duller = dullest_first[reconsidered]
+        reconsidered += 1
+        if trims[duller] is :shorten and reading.request_in(texts[duller]) is none {
+          trims[duller] = :skip
+          excess -= word_count(short_text(letter[duller]))
+        }
+      }
+
+      if excess > 0 {
+        trims[at] = :skip
+        excess -= words
+      }
     }
   }
 

@@ -68,6 +68,51 @@ test "nobody skips a sentence as dull, and keeps a duller one that asks for noth
   }
 }
 
+// A plain model of `plan_trims`, which throws the same dice, and counts the words anew each time.
+fn plain_trims(reader: Reader, letter: [Sentence], edit rng: Rng) -> List<Trim> {
+  var order = List.filled_by(letter.size, at => at), trims = List.filled(letter.size, Trim.keep)
+  rng.shuffle(edit order)
+  interests = wording(letter).map(text => reading.interest(reader, text))
+  asks = wording(letter).map(text => reading.request_in(text) is not none)
+  order.sort_by(at => interests[at])
+
+  for at in order {
+    short = Sentence { ..letter[at], phrases: letter[at].gist() }
+    if short != letter[at]
+        and rng.chance(if fits(reader, letter, trims) { 0.03 } else { 0.7 })
+        and (not asks[at] or reading.request_in(short.text()) is not none) {
+      trims[at] = :shorten
+    } else if not asks[at] {
+      duller = order.filter(other => interests[other] < interests[at] and trims[other] is :shorten)
+      for next in duller + [at] {
+        if not asks[next] and not fits(reader, letter, trims) { trims[next] = :skip }
+      }
+    }
+  }
+
+  trims
+}
+
+fn fits(reader: Reader, letter: [Sentence], trims: [Trim]) -> Bool {
+  texts = List.filled_by(letter.size, at => match trims[at] {
+    :keep => letter[at].text()
+    :shorten => Sentence { ..letter[at], phrases: letter[at].gist() }.text()
+    :skip => ""
+  })
+
+  word_count(texts.join(" ")) <= reader.person.patience
+}
+
+test "trimming agrees with a plain model" (outline: Outline, seed: Int, temper: Temper) {
+  var reader = Reader { person: ada(temper) }
+  var rng = random.new(seed), same_rng = random.new(seed)
+  letter = letter_of(outline)
+  for patience in 0..60 by 3 {
+    reader.person.patience = patience
+    expect plan_trims(reader, letter, edit rng) == plain_trims(reader, letter, edit same_rng)
+  }
+}
+
 test "shortening drops the asides" {
   long = Sentence { ..line(1, ""), phrases: [:fixed("it rains"), :aside(", as so often")] }
   transcript = copied([long], 2, patience: 2)

@@ -346,9 +346,10 @@ test "the notebook fills from mail that's opened, and can be completed" {
   expect game.play("read").contains("New in your `notebook`")
   expect not game.play("read").contains("notebook")
 
+  // An old chain loses its names, places and fates, which some kinds of change need.
   while not game.play("wait|read").contains("Your collection is complete!") {
     expect game.world.day < 500
-    if game.world.is_quiet() { _ = game.play("wait 21|sample|send") }
+    _ = game.play("sample|send")
   }
 
   expect not game.play("notebook").contains("Not found yet")
@@ -751,7 +752,7 @@ test "`family` has a row for each envelope and variant, and for where their line
         Letter 1, day 1: 61 descendants.
           Day 2, Quentin Tibbs: 42 descendants.
             Day 10, Clem Quill (envelope 1): 1 descendant.
-            Day 26, Cecily Cobbold (envelope 2): 0 descendants.
+            Day 25, Jonas Noakes (envelope 2): 0 descendants.
         """,
     ),
     (
@@ -767,12 +768,12 @@ test "`family` has a row for each envelope and variant, and for where their line
       """
         Letter 1, day 1: 61 descendants.
           Day 2, Quentin Tibbs: 42 descendants.
-            Day 3, Hester Gedge (variant 3): 19 descendants.
+            Day 3, Hester Gedge (variant 3): 18 descendants.
               Day 7, Ezra Cobbold (variant 4): 7 descendants.
-              Day 26, Cecily Cobbold (envelope 2): 0 descendants.
             Day 5, Enoch Larkin: 6 descendants.
               Day 6, Oswald Noakes (variant 1): 1 descendant.
               Day 10, Clem Quill (envelope 1): 1 descendant.
+            Day 25, Jonas Noakes (envelope 2): 0 descendants.
           Day 8, Zelda Eddowes (variant 2): 5 descendants.
         """,
     ),
@@ -929,44 +930,39 @@ test "cousins are credited only with what happened since their lines parted" {
     Sentences alike: 0.
 
     A: A purse of gold will be yours within 4 days. [Enoch Larkin]
-    B: An end to every debt will be yours within 2 days, whether you deserve it or
-       not. [Hester Gedge, Cecily Cobbold]
+    B: A faithful sweetheart will be yours within 4 days, whether you deserve it
+       or not. [Keziah Gedge]
 
     A: I myself was cured of hiccups by a passing goose, and you may draw your own
        conclusions.
-    B: I myself was cured of hiccups by a passing goose. [Silas Noakes]
+    B: Lost. [Dorcas Inchbald]
 
     A: Noah Gedge, thatcher, writes: I guessed the weight of the vicar's pig, 1
        day before this letter came, as if it knew. [Noah Gedge]
     B: Not in this branch.
 
     A: General Walsh broke the chain and lost everything. [Enoch Larkin]
-    B: General Wulsh, who thought it all a joke, broke the chain and lost
-       everything. [Silas Noakes]
+    B: Lost. [Dorcas Inchbald]
 
     A: Pass this letter to 11 friends who look as if they need luck. [Clem Quill]
-    B: Pass this letter to 9 friends. [Cecily Cobbold]
+    B: Pass this letter to 9 friends. [Keziah Gedge]
 
     A: P.S. The whole town is talking of it. [Clem Quill]
     B: Not in this branch.
 
     A: Lost. [Enoch Larkin]
-    B: These words have been round the world 9 times. [Cecily Cobbold]
+    B: These words have been round the world 9 times. [Dorcas Inchbald]
 
     A: Not in this branch.
-    B: Silas Noakes, teacher, writes: I got the barley in an hour before the
-       storm, 6 days before this letter came, as if it knew. [Silas Noakes]
+    B: Keziah Gedge, printer, writes: I heard from a cousin long absent, just 2
+       days after this letter came. [Keziah Gedge]
 
     A: Not in this branch.
-    B: Greta Varley, lamplighter, writes: I dug up a silver spoon among the leeks,
-       just 3 days after this letter came. [Greta Varley]
+    B: Flora Blunt, miller, writes: I found my purse in the flour bin, 4 days
+       before this letter came, as if it knew. [Flora Blunt]
 
     A: Not in this branch.
-    B: Cecily Cobbold, clockmaker, writes: I had a legacy from an aunt I never
-       met, just 4 days after this letter came. [Cecily Cobbold]
-
-    A: Not in this branch.
-    B: P.S. An old envelope will do, and saves money. [Cecily Cobbold]
+    B: P.S. With love, whoever you are. [Flora Blunt]
     """
 }
 
@@ -1282,18 +1278,28 @@ test "a copyist can still drop a flourish after `replace`" {
 
 test "a replacement is the player's own rewording" {
   var game = Game.new(7)
-  expect game.play("sample|send|wait|wait|read 2|revise|replace wulsh with Walsh")
-    .starts_with("Reworded 1 sentence. Your letter, in 130 words:")
+  expect game.play("sample|send|wait|collect Oswald|revise|replace wulsh with Walsh")
+    .starts_with("Reworded 1 sentence. Your letter, in 67 words:")
 
-  rest = "who thought it all a joke, broke the chain and lost everything."
-  reworded = "You reworded it. - General Wulsh, {rest} + General Walsh, {rest}"
-  for line in ["who 7", "history"] { expect game.play(line).ends_with("Unsent {reworded}") }
-  expect game.play("send|who 7").ends_with("Day 26 {reworded}")
-  expect game.play("compare 2 with letter 2")
+  rest = "broke the chain and lost everything."
+  reworded = "You reworded it. - General Wulsh {rest} + General Walsh {rest}"
+  for line in ["who 4", "history"] { expect game.play(line).ends_with("Unsent {reworded}") }
+  expect game.play("send|who 4").ends_with("Day 10 {reworded}")
+  expect game.play("compare variant 1 with letter 2")
     == [
-      "Last common ancestor: envelope 2. Sentences alike: 8.",
-      "A: General Wulsh, {rest} B: General Walsh, {rest} [You]",
+      "Last common ancestor: variant 1. Sentences alike: 4.",
+      "A: General Wulsh {rest} B: General Walsh {rest} [You]",
     ].join(" ")
+}
+
+test "a return whose General Walsh was skipped has no name to put right" {
+  var game = Game.new(7)
+  expect game.play("sample|send|wait|wait|read 2")
+    .starts_with("Day 25, from Jonas Noakes: your letter 1, after 6 copyists.")
+  expect game.play("revise").starts_with("Your letter, in 76 words:")
+  expect game.play("replace wulsh with Walsh") == "That would change nothing."
+  expect game.play("send|compare 2 with letter 2")
+    == "Last common ancestor: envelope 2. Sentences alike: 6."
 }
 
 test "a sentence that reads the same is neither counted nor credited" {
@@ -1316,13 +1322,14 @@ test "`replace` can't change what a testimonial says happened, or to whom" {
     == "That would change nothing."
 
   _ = game.play("send|wait|wait|revise 2")
-  for word in ["goose", "Silas", "teacher", "barley", "before"] {
+  for word in ["cousin", "Flora", "miller", "flour", "before"] {
+    expect game.play("draft").contains(word)
     expect game.play("replace {word} with Ada") == "That would change nothing."
   }
 
   reply = game.play("replace letter with note")
   expect reply.starts_with("Reworded 1 sentence.") and reply.contains("Pass this note")
-  expect reply.count("this letter came") == 3
+  expect reply.count("this letter came") == 2
 }
 
 test "the place in the player's own testimonial can be replaced, until it's sent" {

@@ -35,15 +35,15 @@ test "$(grep -c ' 306\. Gold will come' epic)" -eq 3
 } | "$PROGRAM" --seed 7 > clauses
 grep -q 'Ada Tibbs sent 5 copies' clauses
 
-# In this town the sample goes round for 13 years.
+# In this town the sample goes round for nearly 13 years.
 {
   printf 'sample\nsend\n'
   repeat 500 wait
-  printf 'mailbox\ncollect Ada\nfamily\ncompare 373 with letter 1\n'
-} | "$PROGRAM" --seed 38 > dynasty
-grep -q 'your letter 1, after 1000 copyists' dynasty
-grep -q 'Letter 1, day 1: 10,169 descendants.' dynasty
-test "$(grep -c '^ *Day .* (envelope [0-9]*): .* descendants*\.$' dynasty)" -eq 373
+  printf 'mailbox\ncollect Ada\nfamily\ncompare 367 with letter 1\n'
+} | "$PROGRAM" --seed 15 > dynasty
+grep -q 'your letter 1, after 1031 copyists' dynasty
+grep -q 'Letter 1, day 1: 10,310 descendants.' dynasty
+test "$(grep -c '^ *Day .* (envelope [0-9]*): .* descendants*\.$' dynasty)" -eq 367
 test "$(grep -c '^ *Day .* (variant 1): .* descendants*\.$' dynasty)" -eq 1
 grep -q 'Last common ancestor: letter 1.' dynasty
 
