@@ -1503,3 +1503,24 @@ test "a copyist skips a dull sentence that she had only shortened, and keeps wha
     ].join(" ")
   )
 }
+
+const own_work = "add charm My own work"
+const own_draft = "Your letter, in 3 words: 1. My own work."
+
+test "a sample or a sent letter that's untouched doesn't cost the player their own work" {
+  var game = Game.new(7)
+  lines = each("sample|send|wait|revise", "sample|sample", "sample|sample|send|wait|revise")
+  shown = game.play("{own_work}|{lines}")
+  expect shown.starts_with("Your letter, in") and shown.starts_with(game.play("draft"))
+  expect game.play("back") == own_draft
+  expect shown.starts_with(game.play("back"))
+}
+
+test "a draft that's been reworded does take the place of the one aside" {
+  var game = Game.new(7)
+  _ = game.play("{own_work}|sample|send|wait|revise|replace walsh with Ahab")
+  shown = game.play("draft")
+  expect shown.contains("4. General Ahab broke the chain")
+  expect game.play("new|back") == shown
+  expect game.play("back") == "No draft has been put aside."
+}
