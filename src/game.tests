@@ -586,6 +586,7 @@ table Errand  | line: Str                  | replaces_draft: Bool {
   abandon     | "add p1|cancel"            | false
   reword      | "edit 1 Be quick"          | false
   replace     | "replace letter with note" | false
+  undo        | "replace note with letter" | false
   cut         | "cut 1"                    | false
   move        | "move 2 1"                 | false
   send        | "send"                     | false
@@ -596,22 +597,50 @@ table Errand  | line: Str                  | replaces_draft: Bool {
 
 type Errands = List<Errand> where it.size <= 15
 
-test "the last draft that was replaced comes back as it was left, whatever came between" (
-  errands: Errands,
-) {
-  var game = game_at(:with_mail), aside: Seen? = none
+// A draft that's aside, and how it read when `sample`, `revise` or `send` left it.
+data Shelved { seen: Seen, began_as: Text }
+
+fn Shelved.is_untouched(self) -> Bool { @seen.shown == @began_as }
+
+// Runs the errands, and after each one checks what `back` would take up.
+fn expect_true_drafts(take game: Game, errands: [Errand]) {
+  var shelved: Shelved? = none, began_as = game.draft_as_seen().shown
   for errand in errands {
-    left = game.draft_as_seen()
+    left = Shelved { seen: game.draft_as_seen(), began_as }
+    letters = game.world.sent.size
     _ = game.play(errand.line)
-    if errand.replaces_draft or (errand is :back and aside.take() is not none) {
-      if not left.sentences.is_empty() { aside = left }
+    if errand.replaces_draft or game.world.sent.size > letters {
+      began_as = game.draft_as_seen().shown
     }
 
+    taken = if errand is :back { shelved.take() } else { none }
+    if taken is some(draft) { began_as = draft.began_as }
+
+    is_let_go = left.seen.sentences.is_empty()
+      or (left.is_untouched() and shelved is some(work) and not work.is_untouched())
+    if (errand.replaces_draft or taken is not none) and not is_let_go { shelved = left }
+
+    aside = shelved?.seen
     var later = copy game
     expect later.play("back") == (aside?.shown else "No draft has been put aside.")
     expect later.draft_as_seen() == (aside else game.draft_as_seen())
     expect later.open_mail == if aside is none { game.open_mail } else { none }
     later.expect_same_world_as(game)
+  }
+}
+
+test "a draft comes back as it was left, whatever came between" (errands: Errands) {
+  expect_true_drafts(game_at(:with_mail), errands)
+}
+
+test "unsent work gives way only to other unsent work, whichever three errands come next" {
+  start = game_at(:with_mail)
+  choices = [Errand.new, :sample, :revise_sent, :back, :send, :replace, :undo]
+  first = each(choices)
+  for second in choices {
+    for third in choices {
+      expect_true_drafts(start, [:add, :sample, first, second, third, :new])
+    }
   }
 }
 
