@@ -32,6 +32,7 @@
 17. `who`, `history` and `compare` treat a replacement as my own rewording.
 18. Nobody is said to run out of patience with a letter that was within it.
 19. Nobody skips a sentence as dull while keeping a duller one that asks for nothing.
+20. An untouched draft never costs me unsent work.
 
 ## Other rules
 - A reader's choice has no dice in it. It follows from the text, who they are and their own past.
@@ -60,7 +61,8 @@
 - A sentence gets a full stop, unless it ends in a mark of its own, inside any quotes or brackets.
 - Nothing is saved between runs.
 - `wait` stops early for mail, for the player's own luck, or when the last copy is dropped.
-- A draft is put aside even if it has just been sent. One whose sentences were all cut is blank.
+- Only its sentences' words and order decide if a draft is untouched, so one whose edits were undone
+  is. One whose sentences were all cut is blank.
 - `send` leaves the draft that was put aside where it is.
 - While a blank is being asked for, every line but `cancel` and `quit` is its answer.
 - `read letter 1` is refused as a wrong envelope number. `envelope` or `variant` needs its number.

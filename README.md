@@ -39,6 +39,9 @@ the copy that reached him had more words than his patience. Otherwise he "though
 up again, and puts aside the one that you had. A blank page is never put aside. `revise letter 1`
 makes your letter 1, as you sent it, your draft, and the revision keeps that letter's history.
 
+A draft is untouched if it reads just as `sample`, `revise` or `send` left it. An untouched draft
+never takes the place of one aside that isn't: it's let go, without a message. `back` always swaps.
+
 Readers notice particular words, including yours: of money, love, health, home and harvest, of
 saints and curses, and their friends' first names. Put the best part first, and don't ask for too
 many copies. A letter that spreads too well can tire the whole town at once, and burn out.
@@ -171,8 +174,9 @@ only tested.
 - Two returns of one letter are at least 12 days apart. Another letter's returns don't delay them.
 
 **Drafts**
-- `new`, `sample`, `revise` and `back` put aside the draft that they replace, unless it's blank.
-  No other command changes what's aside.
+- An untouched draft never takes the place of one aside that isn't, except as `back` swaps them.
+- Otherwise `new`, `sample`, `revise` and `back` put aside the draft that they replace, unless it's
+  blank. No other command changes what's aside.
 - `back` takes up the draft that's aside, whenever there is one, just as you left it: its sentences,
   its unsent changes and the letter that it descends from.
 - `revise letter N` gives you your letter N as you sent it, and the revision descends from it.
@@ -229,7 +233,8 @@ only tested.
   blanks and flourishes. Tests compare the draft and the reply with a plain model, for every word of
   a long draft and for random words of your own. Its refusals, what becomes of a number's blank and
   the place in your testimonial have examples.
-- That `who` and `history` say the same of a draft after `back` as they did before.
+- That `who` and `history` say the same of a draft after `back` as they did before. That a draft
+  counts as untouched just when it looks the same on the screen.
 - Which words sway a reader, and how much, how much work a count below 100 is, and what their
   patience and their last copy hide.
 - That only the testimonial forms have a blank for luck, and that `edit` refuses any testimonial.

@@ -8,7 +8,7 @@ import ./page { Page }
 import ./refusal { Refusal }
 import ./replacement { Replacement }
 import ./sentence {
-  Kind, Phrase, Sentence, SentenceId, Topic, has_distinct_ids, has_id, is_older_than,
+  Kind, Phrase, Sentence, SentenceId, Topic, has_distinct_ids, has_id, is_older_than, wording,
 }
 
 part desk_rules
@@ -19,7 +19,8 @@ data Unfinished { sentence: Sentence, blank: Size, replaces: Size? }
 pub type Desk {
   pub readonly parent: CopyId?,
   pub readonly draft: List<Sentence>,
-  inherited: List<Sentence>,  // The parent's sentences.
+  pub readonly began_as: List<Text>,  // How it read before the player touched it.
+  inherited: List<Sentence>,          // The parent's sentences.
   next_id: SentenceId,
   unfinished: Unfinished? = none,
 }
@@ -37,8 +38,13 @@ pub fn Desk.new(archive: Archive, parent: CopyId?) -> Desk {
 
   next_id = SentenceId { generation: archive.next_generation(parent), serial: 0 }
   inherited = archive.sentences_of(parent)
-  Desk { parent, draft: inherited, inherited, next_id }
+  Desk { parent, draft: inherited, began_as: wording(inherited), inherited, next_id }
 }
+
+// For a ready-made letter, which is built at the desk but is none of the player's work.
+pub fn Desk.mark_untouched(edit self) { @began_as = wording(@draft) }
+
+pub fn Desk.is_untouched(self) -> Bool { wording(@draft) == @began_as }
 
 pub fn Desk.add_form(edit self, form: forms.Form) {
   claim every diary: List<Luck> {

@@ -76,8 +76,9 @@ fn Game.act(edit self, line: Str, edit page: Page) {
   // A refused line changes nothing: not the draft, the town, the dice or what's in view.
   claim if fails { identical(self, old self) }
 
-  // Filling in a blank leaves the draft that's aside alone, and the variants.
+  // Filling in a blank leaves alone the draft that's aside, how this one began, and the variants.
   claim if old @desk.is_asking() { identical(@aside, old @aside) }
+  claim if old @desk.is_asking() { @desk.began_as == old @desk.began_as }
   claim if old @desk.is_asking() {
     @variants == old @variants and @collected_on == old @collected_on
   }
@@ -95,10 +96,26 @@ fn Game.run(edit self, verb: Command, rest: Str, edit page: Page) {
 
   claim if fails { identical(self, old self) }
 
-  // A draft that's replaced is put aside whole, unless it's blank. Nothing else disturbs one there.
+  // An untouched draft never costs the player unsent work.
+  claim if (old @desk).is_untouched() and old @aside is some(work) and not work.is_untouched() {
+    identical(@aside, old @aside) or identical(@desk, work)
+  }
+
+  // A draft is judged untouched by how it read when one of these left it.
+  claim if succeeds and verb is :new | :sample | :revise | :send {
+    @desk.began_as == wording(@desk.draft)
+  } else if verb is not :back {
+    @desk.began_as == old @desk.began_as
+  }
+
+  // Any other draft that's replaced is put aside whole, unless it's blank. Nothing else disturbs
+  // one there.
   claim if succeeds
       and verb is :new | :sample | :revise | :back
-      and not (old @desk.draft).is_empty() {
+      and not (old @desk.draft).is_empty()
+      and (verb is :back
+        or not (old @desk).is_untouched()
+        or if old @aside is some(aside) { aside.is_untouched() }) {
     identical(@aside, some(old @desk))
   } else if succeeds and verb is :back {
     @aside is none

@@ -1553,3 +1553,20 @@ test "a draft that's been reworded does take the place of the one aside" {
   expect game.play("new|back") == shown
   expect game.play("back") == "No draft has been put aside."
 }
+
+test "a draft is untouched if it reads as it was left, however it came to" {
+  (lines, is_untouched) = each(
+    ("move 2 1|move 2 1", true),
+    ("edit 1||", true),
+    ("cut 6|add charm Pass this letter to 7 friends who look as if they need luck", true),
+    ("cut 1|send", true),
+    ("wait", true),  // New luck, which another sample would tell of.
+    ("back|back", true),
+    ("move 2 1", false),
+    ("cut 1", false),
+    ("replace gold with love|send|replace love with gold", false),
+  )
+  var game = Game.new(7)
+  shown = game.play("{own_work}|sample|{lines}|draft")
+  expect game.play("new|back") == if is_untouched { own_draft } else { shown }
+}

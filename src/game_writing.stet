@@ -13,13 +13,15 @@ fn Game.show_draft(edit self, edit page: Page) {
   for at, text in texts { page.numbered(at, text) }
 }
 
-// Shows another draft in place of this one, which is put aside unless it's blank.
+// Shows another draft in place of this one, which is put aside unless it's blank, or is untouched
+// and would take the place of the player's work.
 fn Game.take_up(edit self, take desk: Desk, edit page: Page) {
   proved require not @desk.is_asking()
   proved require desk.is_set_from(@world.archive.copies) and desk.is_true_to(@world.player_diary)
 
   replaced = replace(edit @desk, desk)
-  if not replaced.draft.is_empty() { @aside = replaced }
+  would_lose_work = replaced.is_untouched() and @aside is some(aside) and not aside.is_untouched()
+  if not replaced.draft.is_empty() and not would_lose_work { @aside = replaced }
   @show_draft(edit page)
 }
 
@@ -47,6 +49,7 @@ fn Game.start_sample(edit self, edit page: Page) {
     while desk.is_asking() { desk.answer("", @world.player_diary) }
   }
 
+  desk.mark_untouched()
   @take_up(desk, edit page)
   page.say("You can `add`, `edit`, `cut` or `move` sentences, and then `send` it.")
 }
