@@ -1570,3 +1570,20 @@ test "a draft is untouched if it reads as it was left, however it came to" {
   shown = game.play("{own_work}|sample|{lines}|draft")
   expect game.play("new|back") == if is_untouched { own_draft } else { shown }
 }
+
+test "a copyist doesn't cut own words with several commas down to a fragment" {
+  (seed, lines, kept) = each(
+    (
+      19,
+      "add promise Gold, love, and health will be yours today, I swear by heaven|add instruction Send 5 copies",
+      "1. Gold, love, and health will be yours today, I swear by heaven. 2. Send 5 copies.",
+    ),
+    (
+      0,
+      "sample|add warning If you break the chain, as Walsh did, you will be ruined",
+      "If you break the chain, as Walsh did, you will be ruined.",
+    ),
+  )
+  var game = Game.new(seed)
+  expect game.play("{lines}|send Ada|wait 9|collect Ada").contains(kept)
+}
