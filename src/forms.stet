@@ -137,6 +137,9 @@ pub fn Form.outline(self) -> Text {
 // Finds the amounts and the afterthought in a sentence of the player's own, so that copyists can
 // work on it as they do on a form.
 pub fn own_words(text: Str) -> List<Phrase> {
+  // With a second comma, what follows a joint may be the rest of a list, or the point itself.
+  claim if any phrase in result { phrase is :aside(_) } { text.count(",") == 1 }
+
   joints = [", and ", ", but ", ", for ", ", as ", ", which ", ", though "]
   end = joints.filter_map(joint => text.find_bytes(joint)).filter(at => at > 0).max() else text.size
 

@@ -1587,3 +1587,27 @@ test "a copyist doesn't cut own words with several commas down to a fragment" {
   var game = Game.new(seed)
   expect game.play("{lines}|send Ada|wait 9|collect Ada").contains(kept)
 }
+
+test "all that can be cut from own words is the part from their only comma, after a joining word" {
+  joints = [", and ", ", but ", ", for ", ", as ", ", which ", ", though "]
+  links = joints[..] + [", ", ",", ", ask ", ", And ", " and ", "; "]
+  start = game_at(:writing)
+  command = each("add warning", "edit 1")
+  for first in links {
+    for second in links {
+      var game = copy start
+      _ = game.play("{command} Gold{first}2 days{second}love")
+      typed = game.desk.draft.first_where(sentence => sentence.text().starts_with("Gold"))
+        else panic("it's in the draft")
+
+      expect Sentence { ..typed, phrases: typed.gist() }.text()
+        == if joints.has(first) and not second.has(',') {
+          "Gold."
+        } else if joints.has(second) and not first.has(',') {
+          "Gold{first}2 days."
+        } else {
+          typed.text()
+        }
+    }
+  }
+}
