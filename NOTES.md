@@ -55,6 +55,7 @@
   They may shorten or skip a testimonial. A skeptic may strike out any other origin or charm.
 - Shortening may cut an instruction's count, so "Pass this on, and make 5 copies" may become "Pass
   this on". The change is credited, and the letter still asks.
+- For a flourish in my own words, every "," is a comma, even in "1,000", and no other mark is.
 - The names and fates in origins and warnings are legend, which anyone may invent or garble.
 - Copies of one of the player's letters come back at least 12 days apart.
 - Old chains keep going when a new letter is sent. A revision keeps its parent's history.

@@ -46,6 +46,11 @@ Readers notice particular words, including yours: of money, love, health, home a
 saints and curses, and their friends' first names. Put the best part first, and don't ask for too
 many copies. A letter that spreads too well can tire the whole town at once, and burn out.
 
+Copyists shorten a sentence by dropping its flourishes, which the forms come with. In a sentence
+that you type, the part from ", and", ", but", ", for", ", as", ", which" or ", though" is a
+flourish only if that's the sentence's only comma. The rule has a limit: "Break the chain, and you
+will be ruined" can still lose its point.
+
 A testimonial is about luck that its writer had, and that goes for you too: you pick from your own.
 Boasts that you type elsewhere, in another blank or a sentence of your own, aren't checked.
 
@@ -182,6 +187,9 @@ only tested.
 - `revise letter N` gives you your letter N as you sent it, and the revision descends from it.
 - None of these changes anything in the town, or in any posted copy.
 
+**Your own words**
+- Words that you type are found to have a flourish only if they have exactly one comma.
+
 **Replacing a word**
 - `replace` never adds, drops or moves a sentence, and changes nothing in the town.
 - It counts just the sentences that now read differently, and leaves the rest untouched.
@@ -212,6 +220,7 @@ only tested.
   refused only when it should be, except for `back` and `revise letter N`, where that's proved.
 - That a sentence's blanks, flourishes and other words are joined into the right text. The proofs
   about testimonials stop at those parts.
+- Where the flourish in your own words begins, and that the draft gets just that one.
 - That `who` and `history` print the right credits, once each and oldest first. Tests compare all
   that they print with a plain model, in random towns. The other commands' output has examples.
 - That `family` and `compare` print those trees and comparisons, for the copies that you named.

@@ -141,7 +141,10 @@ pub fn own_words(text: Str) -> List<Phrase> {
   claim if any phrase in result { phrase is :aside(_) } { text.count(",") == 1 }
 
   joints = [", and ", ", but ", ", for ", ", as ", ", which ", ", though "]
-  end = joints.filter_map(joint => text.find_bytes(joint)).filter(at => at > 0).max() else text.size
+  comma = text.find(',') else text.size
+  has_flourish =
+    comma > 0 and text.count(",") == 1 and joints.any(joint => text[comma..].starts_with(joint))
+  end = if has_flourish { comma } else { text.size }
 
   var phrases = with_amounts(text[..end])
   if end < text.size { phrases.push(:aside(text[end..])) }

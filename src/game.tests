@@ -81,7 +81,7 @@ test "a testimonial that comes back can be cut, but not reworded or filled in ag
 
 test "a letter that's one charm doesn't come back as a blank page" {
   var game = Game.new(156)
-  charm = "Send 5 copies today, I swear by heaven, for gold, love and health, as Ada, Hugo, Nell, Maud and Percy did"
+  charm = "Send 5 copies today; I swear by heaven; for gold; love and health, as Ada; Hugo; Nell; Maud and Percy did"
   _ = game.play("add charm {charm}|send")
   game.wait_for_mail()
   expect game.play("read").contains("1. Send 9 copies today")  // Gossips have raised the count.
@@ -1572,20 +1572,16 @@ test "a draft is untouched if it reads as it was left, however it came to" {
 }
 
 test "a copyist doesn't cut own words with several commas down to a fragment" {
-  (seed, lines, kept) = each(
-    (
-      19,
-      "add promise Gold, love, and health will be yours today, I swear by heaven|add instruction Send 5 copies",
-      "1. Gold, love, and health will be yours today, I swear by heaven. 2. Send 5 copies.",
-    ),
-    (
-      0,
-      "sample|add warning If you break the chain, as Walsh did, you will be ruined",
-      "If you break the chain, as Walsh did, you will be ruined.",
-    ),
-  )
-  var game = Game.new(seed)
-  expect game.play("{lines}|send Ada|wait 9|collect Ada").contains(kept)
+  promise = "Gold, love, and health will be yours today, I swear by heaven"
+  var game = Game.new(19)
+  _ = game.play("add promise {promise}|add instruction Send 5 copies")
+  expect game.play("send Ada|wait 9|collect Ada").contains("1. {promise}. 2. Send 5 copies.")
+
+  // This Ada has no patience for it, so it goes whole.
+  warning = "If you break the chain, as Walsh did, you will be ruined"
+  game = Game.new(0)
+  expect game.play("sample|add warning {warning}|send Ada|wait 9|collect Ada|history")
+    .ends_with("Ada Hobday found it dull, and skipped it. - {warning}.")
 }
 
 test "all that can be cut from own words is the part from their only comma, after a joining word" {

@@ -13,8 +13,8 @@ test "only whole words are replaced, whatever their capitals" {
 test "blanks and asides keep their places, with the new word in them" {
   expect swap("walsh", "Ahab").in_phrases(phrases_of("w1"))
     == [Phrase.detail(:name, "General Ahab")] + phrases_of("w1")[1..]
-  expect swap("and", "then").in_phrases(forms.own_words("Sit, but rest, and send 5 copies"))
-    == [Phrase.fixed("Sit, but rest"), :aside(", then send 5 copies")]
+  expect swap("and", "then").in_phrases(forms.own_words("Sit but rest, and send 5 copies"))
+    == [Phrase.fixed("Sit but rest"), :aside(", then send 5 copies")]
 }
 
 test "a form's phrases are as they were, if the word isn't in it" {
