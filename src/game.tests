@@ -1607,3 +1607,15 @@ test "all that can be cut from own words is the part from their only comma, afte
     }
   }
 }
+
+test "`replace` takes an accent or a vowel sign as part of its word" {
+  var game = Game.new(7)
+  expect game.play("add promise The cafe\u{301} will prosper|replace cafe with inn")
+    == "That would change nothing."
+
+  shown = "Reworded 1 sentence. Your letter, in 4 words: 1. The"
+  expect game.play("replace cafe\u{301} with inn") == "{shown} inn will prosper."
+  expect game.play("replace inn with सोना") == "{shown} सोना will prosper."
+  expect game.play("replace स with x") == "That would change nothing."
+  expect game.play("replace सोना with farm") == "{shown} farm will prosper."
+}
