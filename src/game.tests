@@ -1375,9 +1375,10 @@ test "`help` lists `replace`" {
 
 // A plain model of `replace`, which goes through the text on the page a character at a time.
 fn plainly_replaced(text: Str, old_word: Str, new_word: Str) -> Text {
-  var written = "", word = ""
+  var written = "", word = "", base: Char = ' '
   for char in "{text} ".chars {
-    if unicode.is_letter(char) or unicode.is_digit(char) {
+    if not unicode.category(char).label.starts_with("M") { base = char }
+    if unicode.is_letter(base) or unicode.is_digit(char) {
       word.push_char(char)
     } else {
       written.add(if unicode.lower(word) == unicode.lower(old_word) { new_word } else { word[..] })
@@ -1434,7 +1435,19 @@ fn Game.expect_true_replacement(edit self, old_word: Str, new_word: Str) {
 }
 
 const spare_words: List<Text> = [
-  "a", "A", "and", "day", "days", "Days", "friends", "gold", "é", "É",
+  "a",
+  "A",
+  "and",
+  "day",
+  "days",
+  "Days",
+  "friends",
+  "gold",
+  "é",
+  "É",
+  "e",
+  "e\u{301}",
+  "सो",
 ]
 
 test "`replace` agrees with a plain model, for every word of a return and of every form" {
@@ -1460,7 +1473,8 @@ test "`replace` agrees with a plain model, time after time, in any own words" (
   other: Text,
   swaps: Swaps,
 ) {
-  pieces = spare_words + [" ", " ", " 1 day", " 2 days", " 7 ", "2", "'", ", and ", other]
+  pieces =
+    spare_words + [" ", " ", " 1 day", " 2 days", " 7 ", "2", "'", ", and ", "\u{301}", other]
   own = picks.map(at => pieces[Int(at) % pieces.size]).join("")
   var game = Game.new(7)
   _ = game.play("sample")

@@ -43,3 +43,37 @@ test "a word that runs on past an amount is one word" {
   expect swap(each("days", "é"), "years").in_phrases(phrases) == phrases
   expect swap(word, "years").in_phrases(phrases) == forms.own_words("Wait 5 years")
 }
+
+// Each is one word, and most are part of another. Between them they have marks of all three of
+// Unicode's kinds, in the middle, at the end and in a row.
+const marked_words: List<Text> = [
+  "e",
+  "e\u{301}",
+  "e\u{323}\u{302}",
+  "e\u{301}te\u{301}",
+  "te",
+  "e\u{20dd}",
+  "स",
+  "सो",
+  "सोना",
+  "ना",
+  "น",
+  "น้ำ",
+]
+
+// A mark with no letter before it is in no word, as in an emoji.
+const word_gaps: List<Text> = [" ", "'", "-", " \u{301}", "❤\u{fe0f}", " 1\u{fe0f}\u{20e3}"]
+
+test "a word is replaced whole or not at all, whatever marks its letters have" {
+  (old_word, new_word) = (each(marked_words), each("inn", "सोना", "the\u{301}"))
+  wanted = parse("{old_word} with {new_word}") else panic("each is one word")
+  expected = marked_words.map(word => if word == old_word { "{new_word}" } else { word })
+  for gap in word_gaps {
+    expect wanted.in_text(gap + marked_words.join(gap)) == gap + expected.join(gap)
+  }
+}
+
+test "OLD and NEW can't begin with a mark, or have one on anything but a letter" {
+  word = each("\u{301}", "\u{301}e", "\u{094b}", "e1\u{301}", "e-\u{301}")
+  expect parse("{word} with inn") is none and parse("inn with {word}") is none
+}
