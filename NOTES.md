@@ -1,10 +1,9 @@
 # Notes
 
 ## Open question
-- Should `replace` reach into testimonials? It was asked for "across the draft", but that would let
-  me forge luck, against rule 2, and the game can't tell a harmless word from one that changes what
-  happened. So it passes over them, as `edit` does, and they aren't counted. The one exception can't
-  forge anything: the place in a testimonial of mine that I haven't sent yet, which is mine to fill.
+- Should readers take a combining mark as part of its letter, as `replace` does? They still end a
+  word there, so a "curé" whose accent is a character of its own sways them as "cure" would. The
+  rule was given for `replace` alone, and for readers it would change who passes a letter on.
 
 ## Rules that must always hold
 1. Every difference between a copy and its parent is credited to the one person who copied it, and
@@ -74,6 +73,7 @@
 - `compare` doesn't show a sentence that neither copy has, or who changed a pair that's alike again.
 - `family` puts commas in a count of 1,000 descendants or more, as `news` does in its counts.
 - For `replace`, letters, digits and capitals are those of any alphabet. Accents have to match.
+  A combining mark that follows no letter, as in an emoji, is in no word.
 - `replace` can make a number's blank as well as undo one: "5 people" becomes one as "5 friends".
   Inside another blank or a flourish it doesn't, since those stay whole.
 - A sentence that would read the same after `replace` is left just as it was. One that reads as its

@@ -60,6 +60,8 @@ now read differently. `who`, `history` and `compare` show it as your own rewordi
 
 - OLD and NEW are one word each, of letters only. OLD matches whole words, whatever their capitals.
   Anything but a letter or digit ends a word, so "gold" is in "gold's", but not in "golden".
+- An accent, vowel sign or other combining mark belongs to the letter before it, in the draft, OLD
+  and NEW. The two ways of storing "é" don't match each other.
 - NEW goes in as you typed it, though a sentence still begins with a capital.
 - Blanks stay blanks, and copyists can still drop a flourish. A number and its new noun are read as
   if you'd typed them, so "9 years" is a blank, and "7 neighbors" isn't.

@@ -1,27 +1,38 @@
 // Puts one word in place of another, and keeps the phrases that copyists work on.
 import unicode
 import ./forms
-import ./sentence { Phrase }
+import ./sentence { Phrase, is_combining_mark }
 
 pub data Replacement { old_word: Text, new_word: Text }
 
 // Reads "OLD with NEW".
 pub fn parse(typed: Str) -> Replacement? {
   [old_word, joint, new_word] = typed.words().list() else return none
-  is_valid = joint.equals_no_case_ascii("with")
-    and old_word.chars.all(unicode.is_letter)
-    and new_word.chars.all(unicode.is_letter)
+  is_valid =
+    joint.equals_no_case_ascii("with") and is_all_letters(old_word) and is_all_letters(new_word)
   if is_valid { Replacement { old_word, new_word } } else { none }
 }
 
-// Anything but a letter or a digit ends a word.
-fn is_in_word(char: Char) -> Bool { unicode.is_letter(char) or unicode.is_digit(char) }
+fn is_all_letters(text: Str) -> Bool {
+  split_word(text).1.is_empty() and not text.chars.any(unicode.is_digit)
+}
+
+fn starts_word(char: Char) -> Bool { unicode.is_letter(char) or unicode.is_digit(char) }
+
+// Splits off the word that the text begins with: its letters, their marks and its digits.
+fn split_word(text: Str) -> (Str, Str) {
+  var is_in_letter = false
+  unicode.split_prefix_where(text, char => {
+    is_in_letter = unicode.is_letter(char) or (is_in_letter and is_combining_mark(char))
+    is_in_letter or unicode.is_digit(char)
+  })
+}
 
 pub fn Replacement.in_text(self, text: Str) -> Text {
   var written = "", rest = text
   while not rest.is_empty() {
-    (word, after_word) = unicode.split_prefix_where(rest, is_in_word)
-    (gap, after_gap) = unicode.split_prefix_where(after_word, char => not is_in_word(char))
+    (word, after_word) = split_word(rest)
+    (gap, after_gap) = unicode.split_prefix_where(after_word, char => not starts_word(char))
     written.add(if unicode.equals_no_case(word, @old_word) { @new_word[..] } else { word })
     written.add(gap)
     rest = after_gap
