@@ -1633,3 +1633,14 @@ test "`replace` takes an accent or a vowel sign as part of its word" {
   expect game.play("replace स with x") == "That would change nothing."
   expect game.play("replace सोना with farm") == "{shown} farm will prosper."
 }
+
+test "an answer's full stop doesn't land in mid-sentence" {
+  var game = Game.new(7)
+  expect game.play("add p1|Gold.||add o1|Dr. Smith.|Washington D.C.|add p3|Far away...|")
+    == [
+      "Your letter, in 40 words:",
+      "1. Gold will be yours within 4 days, whether you deserve it or not.",
+      "2. This letter was begun by Dr. Smith in Washington D.C.",
+      "3. A stranger from Far away..., wearing an unusual hat, will bring you news of an absent friend.",
+    ].join(" ")
+}
