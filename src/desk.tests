@@ -56,3 +56,44 @@ test "typing the parent's words back in is no change" {
   desk.reword(0, catching_letter()[0].text())
   expect desk.draft == catching_letter()
 }
+
+// The endings that an answer can have, and what its blank should hold.
+const endings: List<(Text, Text)> = [
+  ("Gold", "Gold"),
+  ("Gold.", "Gold"),
+  ("X.", "X"),
+  ("Jr.", "Jr"),
+  ("café.", "café"),
+  ("cafe\u{301}.", "cafe\u{301}"),
+  ("सोना.", "सोना"),
+  ("2nd.", "2nd"),
+  ("D.C.", "D.C."),
+  ("St.-Malo.", "St.-Malo."),
+  ("away..", "away.."),
+  ("away...", "away..."),
+  ("10.", "10."),
+  ("1\u{fe0f}\u{20e3}.", "1\u{fe0f}\u{20e3}."),
+  ("(gold).", "(gold)."),
+  ("\"Gold.\"", "\"Gold.\""),
+  ("Gold!", "Gold!"),
+  (".", "."),
+]
+
+test "any blank for words loses an answer's final full stop, if it's a word's only one after a letter" {
+  form = each(forms.catalog)
+  for (ending, kept) in endings {
+    for start in ["", "old ", "Dr. "] {
+      var desk = desk_with(form.code, [])
+      for blank in form.phrases.filter(is_blank) {
+        desk.answer(
+          if blank is :detail(:luck, _) | :amount(_, _) { "" } else { start + ending },
+          my_luck,
+        )
+      }
+
+      for phrase in desk.draft[0].phrases {
+        if phrase is :detail(topic, text) and topic is not :luck { expect text == start + kept }
+      }
+    }
+  }
+}
