@@ -51,6 +51,9 @@ that you type, the part from ", and", ", but", ", for", ", as", ", which" or ", 
 flourish only if that's the sentence's only comma. The rule has a limit: "Break the chain, and you
 will be ruined" can still lose its point.
 
+An answer to a blank loses its final full stop if that follows a letter, unless the word has
+another, as "D.C." does. The limit is that "Jr." loses its stop too.
+
 A testimonial is about luck that its writer had, and that goes for you too: you pick from your own.
 Boasts that you type elsewhere, in another blank or a sentence of your own, aren't checked.
 
@@ -222,7 +225,8 @@ only tested.
   refused only when it should be, except for `back` and `revise letter N`, where that's proved.
 - That a sentence's blanks, flourishes and other words are joined into the right text. The proofs
   about testimonials stop at those parts.
-- Where the flourish in your own words begins, and that the draft gets just that one.
+- Where the flourish in your own words begins, and that the draft gets just that one. Which answers
+  lose their full stop.
 - That `who` and `history` print the right credits, once each and oldest first. Tests compare all
   that they print with a plain model, in random towns. The other commands' output has examples.
 - That `family` and `compare` print those trees and comparisons, for the copies that you named.
