@@ -17,6 +17,10 @@ pub fn retell(person: Person, sentence: Sentence, edit rng: Rng) -> Retelling? {
     Sentence { ..sentence, phrases }.text() != sentence.text()
   }
 
+  claim if result is some(:struck_out(motive) | :reworded(_, motive)) {
+    motive is not :shortened | :tightened | :skipped
+  }
+
   if objection(person.temper, sentence.kind) is some(motive) and rng.chance(strike_chance) {
     return :struck_out(motive)
   }
