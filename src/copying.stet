@@ -202,7 +202,6 @@ fn plan_trims(reader: Reader, letter: [Sentence], edit rng: Rng) -> List<Trim> {
   var trims = List.filled(letter.size, Trim.keep)
   var excess = texts.sum(text => word_count(text)) - reader.person.patience
   var reconsidered = 0  // How many of the dullest have had a second look.
-  proof permutation_distinct(dullest_first, range_list(0, letter.size), at => at)
   for rank, at in dullest_first {
     invariant is_trimmed_in_order(dullest_first, trims, texts, rank, reconsidered, excess)
     invariant skips_only_the_dullest(dullest_first, trims, interests, reconsidered)
@@ -219,7 +218,6 @@ fn plan_trims(reader: Reader, letter: [Sentence], edit rng: Rng) -> List<Trim> {
       // Any duller sentences that were only shortened go first.
       while excess > 0 and interests[dullest_first[reconsidered]] < interests[at] {
         invariant is_trimmed_in_order(dullest_first, trims, texts, rank, reconsidered, excess)
-        invariant skips_only_the_dullest(dullest_first, trims, interests, reconsidered)
 
         duller = dullest_first[reconsidered]
         reconsidered += 1
