@@ -40,7 +40,7 @@ up again, and puts aside the one that you had. A blank page is never put aside. 
 makes your letter 1, as you sent it, your draft, and the revision keeps that letter's history.
 
 A draft is untouched if it reads just as `sample`, `revise` or `send` left it. An untouched draft
-never takes the place of one aside that isn't: it's let go, without a message. `back` always swaps.
+never takes the place of one aside that isn't: it's let go, without a message. `back` still swaps.
 
 Readers notice particular words, including yours: of money, love, health, home and harvest, of
 saints and curses, and their friends' first names. Put the best part first, and don't ask for too
@@ -141,8 +141,8 @@ only tested.
 - Whoever makes a copy is credited with every sentence that they added, reworded or dropped, and
   with a new order if two sentences changed places. Nobody is credited with anything else.
 - A sentence that a townsperson rewords always reads differently afterward.
-- A copyist's motive for shortening is that they ran out of patience only if their copy had more
-  words than their patience, and that they thought it wordy only if it didn't.
+- A copyist gives "ran out of patience" as their motive only if the copy that reached them had more
+  words than their patience, and "thought it wordy" only if it didn't.
 - A townsperson who is named on a copy read its parent that day, and chose to pass it on.
 - Each sentence has a history of its own. A new one never takes over that of one that was lost.
 - A copy never changes once it's posted. `send` files your draft, as it stands, as a new copy.
@@ -236,10 +236,9 @@ only tested.
 - That only you ever change the order of sentences.
 - That copyists shorten and skip just what they chose to, and post just what they wrote. The rules
   that a rewording reads differently, that an instruction is kept, and that the duller sentence goes
-  first, depend on this. That they skip no more than it takes to fit their patience.
-- That each change is given the right motive, apart from the choice between those two for
-  shortening, and that the motive is filed with the copy and printed. That retyping a sentence as it
-  was isn't counted as a change.
+  first, depend on this. That they stop skipping once the letter fits, and how dull a sentence is.
+- That each change is given the motive for that kind of change, which is then filed with the copy
+  and printed. That retyping a sentence as it was isn't counted as a change.
 - That a reader who drops a letter "lost patience before the end" only if it was too long for them.
 - That a sentence is split into the right clauses and words, in order, that the lists of words are
   those above, what each number is worth, and which words cancel a clause. The proofs about asking
