@@ -133,6 +133,15 @@ The rule has these limits:
 - "Copy" is counted even as a verb, so "One man forgot to copy this" asks for 1.
 - "1,000" is two numbers, and so is "twenty-five".
 
+## Other limits
+- `replace` loses the capital after an opening quote or bracket, can miss a Turkish word such as
+  "Işık", and passes over testimonials without saying so.
+- A changed number can give "3 days's walk".
+- Only some closing marks and quotes are known, so „Gold kommt!“ gets a full stop too.
+- `wait` doesn't say which letter a reader judged.
+- Readers end a word at a combining mark, so a "curé" whose accent is a character of its own sways
+  them as "cure" would.
+
 ## What's proved
 These hold in every town, whatever you type, unless the game has crashed. That it doesn't crash is
 only tested.
