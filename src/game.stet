@@ -25,9 +25,9 @@ pub type Game {
   desk: Desk,
   aside: Desk? = none,  // The draft that `back` takes up.
   notebook: Notebook = Notebook.new(),
-  variants: List<CopyId> = [],  // The copies that townspeople have lent.
-  collected_on: Int? = none,    // The day that the last of those was lent.
-  open_mail: CopyId? = none,    // The envelope or variant in view, if the draft isn't.
+  variants: List<CopyId> = [],   // The copies that townspeople have lent.
+  collected_on: Int? = none,     // The day that the last of those was lent.
+  copy_in_view: CopyId? = none,  // The envelope or variant in view, if the draft isn't.
   pub readonly is_over: Bool = false,
 }
   claim @desk.is_set_from(@world.archive.copies) and @desk.is_true_to(@world.player_diary)
@@ -126,7 +126,7 @@ fn Game.run(edit self, verb: Command, rest: Str, edit page: Page) {
   // `back` takes up just what was put aside, whenever there is something.
   claim if verb is :back {
     if old @aside is some(aside) {
-      succeeds and identical(@desk, aside) and @open_mail is none
+      succeeds and identical(@desk, aside) and @copy_in_view is none
     } else {
       fails
     }
@@ -148,8 +148,8 @@ fn Game.run(edit self, verb: Command, rest: Str, edit page: Page) {
   // These change nothing, not even what's in view.
   claim if verb is :family | :compare { identical(self, old self) }
 
-  // The numbers on the screen are the mail's, so they'd pick the wrong sentence of the draft.
-  if verb.acts_on_draft() and @open_mail is not none {
+  // The numbers on the screen are that copy's, so they'd pick the wrong sentence of the draft.
+  if verb.acts_on_draft() and @copy_in_view is not none {
     fail Refusal { message: "Type `revise` to work on this copy, or `draft` to go back to yours." }
   }
 
@@ -171,7 +171,7 @@ fn Game.run(edit self, verb: Command, rest: Str, edit page: Page) {
     :who => @who(rest, edit page)
     :history => @history(edit page)
     :revise => @revise(rest, edit page)
-    :collect => @collect(rest, edit page)
+    :collect => @collect_variant(rest, edit page)
     :family => @show_family(edit page)
     :compare => @compare(rest, edit page)
     :notebook => @show_notebook(edit page)

@@ -424,7 +424,7 @@ fn game_at(start: Start) -> Game {
 }
 
 fn Game.expect_same_as(self, other: Game) {
-  expect @desk == other.desk and @open_mail == other.open_mail and @is_over == other.is_over
+  expect @desk == other.desk and @copy_in_view == other.copy_in_view and @is_over == other.is_over
   expect @aside == other.aside and @notebook == other.notebook
   expect @variants == other.variants and @collected_on == other.collected_on
   @expect_same_world_as(other)
@@ -548,7 +548,7 @@ test "each sent letter comes back as it was sent, with its history, and the town
   before = game
   for (line, sent) in [("revise letter 1", first), ("REVISE  Letter 2", second)] {
     expect game.play(line).starts_with(sent.shown)
-    expect game.open_mail is none and game.draft_as_seen() == sent
+    expect game.copy_in_view is none and game.draft_as_seen() == sent
     game.expect_same_world_as(before)
   }
 
@@ -624,7 +624,7 @@ fn expect_true_drafts(take game: Game, errands: [Errand]) {
     var later = copy game
     expect later.play("back") == (aside?.shown else "No draft has been put aside.")
     expect later.draft_as_seen() == (aside else game.draft_as_seen())
-    expect later.open_mail == if aside is none { game.open_mail } else { none }
+    expect later.copy_in_view == if aside is none { game.copy_in_view } else { none }
     later.expect_same_world_as(game)
   }
 }
@@ -755,7 +755,7 @@ test "a variant is its lender's last copy, and the same mail comes without it" (
     expected = if is_new { game.variants + [last] } else { copy game.variants }
     _ = game.play("collect {game.name_of(hand)}")
     expect game.variants == expected
-    if is_new { expect game.open_mail == last }
+    if is_new { expect game.copy_in_view == last }
   }
 
   game.expect_same_world_as(control)

@@ -2,7 +2,7 @@
 part of game
 
 fn Game.who(self, typed: Str, edit page: Page) {
-  letter = if @open_mail is some(id) { @world.archive.sentences_of(id) } else { @desk.draft }
+  letter = if @copy_in_view is some(id) { @world.archive.sentences_of(id) } else { @desk.draft }
   subject = letter[refusal.position(typed, letter.size, "sentence")].id
   @tell_changes(edit page, change => change.subject() == subject)
 }
@@ -17,7 +17,7 @@ fn Game.history(self, edit page: Page) {
 }
 
 // The letter in view, or for the draft, the copy that it started from.
-fn Game.last_posted(self) -> CopyId? { @open_mail else @desk.parent }
+fn Game.last_posted(self) -> CopyId? { @copy_in_view else @desk.parent }
 
 fn Game.tell_changes(self, edit page: Page, is_wanted: fn(Change) -> Bool) {
   if @last_posted() is some(id) {
@@ -30,7 +30,7 @@ fn Game.tell_changes(self, edit page: Page, is_wanted: fn(Change) -> Bool) {
     }
   }
 
-  if @open_mail is none {
+  if @copy_in_view is none {
     for change in @desk.unsent_changes() {
       if not is_wanted(change) { continue }
       page.item("Unsent  ", "You {plain_deed(change)}.")
@@ -53,8 +53,8 @@ fn show_change(change: Change, edit page: Page) {
   if change is :reworded(_, after) | :added(after) { page.item("        + ", after.text()) }
 }
 
-fn Game.collect_specimens(edit self, id: CopyId, edit page: Page) {
-  found = @notebook.collect(@world.archive, id).map(term => term.label())
+fn Game.update_notebook(edit self, id: CopyId, edit page: Page) {
+  found = @notebook.file_specimens(@world.archive, id).map(term => term.label())
   if found.is_empty() { return }
   page.say("New in your `notebook`: {listed(found)}. That makes {@notebook.progress()}.")
   if @notebook.is_complete() {

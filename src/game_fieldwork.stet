@@ -1,17 +1,17 @@
 // The commands that gather copies from around town, and show how they're related.
 part of game
 
-fn Game.collect(edit self, typed: Str, edit page: Page) {
+fn Game.collect_variant(edit self, typed: Str, edit page: Page) {
   // The next variant is the very copy that this person posted last, and it's put in view.
   claim if succeeds {
     @world.town.find(typed) is some(person)
-      and @open_mail is some(lent)
+      and @copy_in_view is some(lent)
       and is_last_copy_by(:townsperson(person), lent, @world.archive.copies)
       and @variants == old @variants + [lent]
   }
 
   // It's one that the player doesn't have, and the only one today.
-  claim if succeeds and @open_mail is some(lent) {
+  claim if succeeds and @copy_in_view is some(lent) {
     not (old @variants).has(lent) and not @world.mailbox.has(lent)
   }
 

@@ -121,7 +121,7 @@ fn Game.read(edit self, typed: Str, edit page: Page) {
 }
 
 fn Game.show_copy(edit self, id: CopyId, edit page: Page) {
-  @open_mail = id
+  @copy_in_view = id
   page.say(@postmark(id))
   page.gap()
 
@@ -141,7 +141,7 @@ fn Game.show_copy(edit self, id: CopyId, edit page: Page) {
   page.say(
     "(~ reworded, + new, {lost.with_noun("sentence")} lost.) Try `who 1`, `history` or `revise`."
   )
-  @collect_specimens(id, edit page)
+  @update_notebook(id, edit page)
 }
 
 // With no name, it's the latest envelope.
@@ -169,6 +169,6 @@ fn Game.revise(edit self, typed: Str, edit page: Page) {
 }
 
 fn Game.copy_to_revise(self, typed: Str) -> CopyId {
-  if typed.is_empty() and @open_mail is some(open) { return open }
+  if typed.is_empty() and @copy_in_view is some(open) { return open }
   @copy_or_latest(typed, Noun.all)
 }

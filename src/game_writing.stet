@@ -2,7 +2,7 @@
 part of game
 
 fn Game.show_draft(edit self, edit page: Page) {
-  @open_mail = none
+  @copy_in_view = none
   if @desk.draft.is_empty() {
     page.say("Your page is blank. Type `forms` to see what you can add.")
     return

@@ -26,8 +26,8 @@ pub type Notebook { pub readonly specimens: Map<Term, Specimen> }
 
 pub fn Notebook.new() -> Notebook { Notebook { specimens: Map() } }
 
-// Collects from a copy's history, and returns the kinds that are new.
-pub fn Notebook.collect(edit self, archive: Archive, id: CopyId) -> List<Term> {
+// Files a specimen of each new kind of change in a copy's history, and returns those kinds.
+pub fn Notebook.file_specimens(edit self, archive: Archive, id: CopyId) -> List<Term> {
   var found = List<Term>()
   for credit in archive.credits(id) {
     motive = archive.motive(credit) else continue
