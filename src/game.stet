@@ -17,7 +17,8 @@ import ./sentence { Kind, word_count, wording }
 import ./town { PersonId }
 import ./world { World }
 
-part game_writing, game_post, game_asking, game_names, game_fieldwork
+part game_writing, game_replacing, game_drafts, game_post, game_asking, game_notebook
+part game_collecting, game_family, game_comparing, game_names
 
 pub type Game {
   seed: Int,

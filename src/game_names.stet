@@ -1,4 +1,4 @@
-// What the player calls the copies that they have, as in `envelope 2` or `letter 1`.
+// The names of the player's copies, such as `envelope 2` or `letter 1`, and the names of people.
 part of game
 
 type Noun = letter | envelope | variant
@@ -20,6 +20,12 @@ fn Game.copy_named(self, typed: Str, nouns: [Noun]) -> CopyId {
   @copy_numbered(noun, number)
 }
 
+// With no name, it's the latest envelope.
+fn Game.copy_or_latest(self, typed: Str, nouns: [Noun]) -> CopyId {
+  if typed.is_empty() and @world.mailbox.last() is some(latest) { return latest }
+  @copy_named(typed, nouns)
+}
+
 fn Game.copy_numbered(self, noun: Noun, typed: Str) -> CopyId {
   copies = @copies_called(noun)
   copies[refusal.position(typed, copies.size, noun.name)]
@@ -32,4 +38,16 @@ fn Game.title_of(self, id: CopyId) -> Text? {
   }
 
   none
+}
+
+fn Game.person_named(self, name: Str) -> PersonId {
+  if name.is_empty() { fail Refusal { message: "Give a name. `town` lists them." } }
+  @world.town.find(name) else fail Refusal { message: "Nobody in town is called \"{name}\"." }
+}
+
+fn Game.name_of(self, hand: Hand) -> Text {
+  match hand {
+    :player => "You"
+    :townsperson(id) => @world.town.people[id].name()
+  }
 }

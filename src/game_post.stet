@@ -47,11 +47,6 @@ fn Game.addressees(self, typed: Str) -> List<PersonId> {
   people
 }
 
-fn Game.person_named(self, name: Str) -> PersonId {
-  if name.is_empty() { fail Refusal { message: "Give a name. `town` lists them." } }
-  @world.town.find(name) else fail Refusal { message: "Nobody in town is called \"{name}\"." }
-}
-
 // Even a wait with no number ends, since the player's own luck is news.
 fn Game.wait(edit self, typed: Str, edit page: Page) {
   days: Int? = if typed.is_empty() { none } else { refusal.positive(typed) }
@@ -109,13 +104,6 @@ fn Game.postmark(self, id: CopyId) -> Text {
   "Day {letter.day}, from {@name_of(letter.copyist)}: your letter {number}, after {copyists}."
 }
 
-fn Game.name_of(self, hand: Hand) -> Text {
-  match hand {
-    :player => "You"
-    :townsperson(id) => @world.town.people[id].name()
-  }
-}
-
 fn Game.read(edit self, typed: Str, edit page: Page) {
   @show_copy(@copy_or_latest(typed, [:envelope, :variant]), edit page)
 }
@@ -142,33 +130,4 @@ fn Game.show_copy(edit self, id: CopyId, edit page: Page) {
     "(~ reworded, + new, {lost.with_noun("sentence")} lost.) Try `who 1`, `history` or `revise`."
   )
   @update_notebook(id, edit page)
-}
-
-// With no name, it's the latest envelope.
-fn Game.copy_or_latest(self, typed: Str, nouns: [Noun]) -> CopyId {
-  if typed.is_empty() and @world.mailbox.last() is some(latest) { return latest }
-  @copy_named(typed, nouns)
-}
-
-fn Game.revise(edit self, typed: Str, edit page: Page) {
-  proved require not @desk.is_asking()
-
-  // `letter N` is the player's letter N, as it was sent, and the revision descends from it.
-  claim if first_word(typed).0.equals_no_case_ascii("letter") {
-    if first_word(typed).1.to_int() is some(number) and 1 <= number <= @world.sent.size {
-      succeeds
-        and @desk.parent == @world.sent[number - 1]
-        and @desk.draft == @world.archive.copies[@world.sent[number - 1]].sentences
-    } else {
-      fails
-    }
-  }
-
-  @take_up(Desk.new(@world.archive, @copy_to_revise(typed)), edit page)
-  @warn_of_weariness(edit page)
-}
-
-fn Game.copy_to_revise(self, typed: Str) -> CopyId {
-  if typed.is_empty() and @copy_in_view is some(open) { return open }
-  @copy_or_latest(typed, Noun.all)
 }

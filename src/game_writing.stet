@@ -1,4 +1,4 @@
-// The commands that work on the draft.
+// The commands that show the draft, and add, reword, cut or move one of its sentences.
 part of game
 
 fn Game.show_draft(edit self, edit page: Page) {
@@ -11,47 +11,6 @@ fn Game.show_draft(edit self, edit page: Page) {
   texts = wording(@desk.draft)
   page.say("Your letter, in {texts.sum(text => word_count(text)).with_noun("word")}:")
   for at, text in texts { page.numbered(at, text) }
-}
-
-// Shows another draft in place of this one, which is put aside unless it's blank, or is untouched
-// and would take the place of the player's work.
-fn Game.take_up(edit self, take desk: Desk, edit page: Page) {
-  proved require not @desk.is_asking()
-  proved require desk.is_set_from(@world.archive.copies) and desk.is_true_to(@world.player_diary)
-
-  replaced = replace(edit @desk, desk)
-  would_lose_work = replaced.is_untouched() and @aside is some(aside) and not aside.is_untouched()
-  if not replaced.draft.is_empty() and not would_lose_work { @aside = replaced }
-  @show_draft(edit page)
-}
-
-fn Game.go_back(edit self, edit page: Page) {
-  proved require not @desk.is_asking()
-
-  desk = @aside.take() else fail Refusal { message: "No draft has been put aside." }
-  @take_up(desk, edit page)
-}
-
-fn Game.start_blank(edit self, edit page: Page) {
-  proved require not @desk.is_asking()
-
-  @take_up(Desk.new(@world.archive, none), edit page)
-}
-
-fn Game.start_sample(edit self, edit page: Page) {
-  proved require not @desk.is_asking()
-
-  claim if fails { identical(self, old self) }
-
-  var desk = Desk.new(@world.archive, none)
-  for code in ["o1", "o2", "p1", "t1", "w1", "i2"] {
-    desk.add_form(forms.find(code) else panic("the sample's forms are in the catalog"))
-    while desk.is_asking() { desk.answer("", @world.player_diary) }
-  }
-
-  desk.mark_untouched()
-  @take_up(desk, edit page)
-  page.say("You can `add`, `edit`, `cut` or `move` sentences, and then `send` it.")
 }
 
 fn list_forms(typed: Str, edit page: Page) {
@@ -97,18 +56,6 @@ fn Game.reword(edit self, typed: Str, edit page: Page) {
   (number, text) = first_word(typed)
   @desk.reword(@draft_position(number), text)
   @show_progress(edit page)
-}
-
-fn Game.replace_word(edit self, typed: Str, edit page: Page) {
-  proved require not @desk.is_asking()
-
-  claim if fails { identical(self, old self) }
-
-  wanted = replacement.parse(typed)
-    else fail Refusal { message: "Give two words, as in `replace gold with love`." }
-  count = @desk.replace_word(wanted)
-  page.say("Reworded {count.with_noun("sentence")}.")
-  @show_draft(edit page)
 }
 
 fn Game.show_progress(edit self, edit page: Page) {
