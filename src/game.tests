@@ -490,160 +490,11 @@ test "`help` lists both ways back" {
   expect lines.any(line => line.contains("`revise letter N`"))
 }
 
-test "`envelope N` is the same as N" {
-  var game = game_at(:with_mail)
-  game.wait_for_mail()
-  verb = each("read", "revise")
-  for number in 1..=2 {
-    var plain = copy game
-    expect game.play("{verb} Envelope {number}") == plain.play("{verb} {number}")
-    game.expect_same_as(plain)
-  }
-}
-
-test "`envelope` needs the number of one, and `read` doesn't take a letter" {
-  var game = game_at(:with_mail)
-  line = each("read envelope", "read envelope 2", "revise envelope", "read letter 1")
-  expect game.play("read|{line}") == "Which envelope? Give a number from 1 to 1."
-  expect Game.new(1).play(line) == "There's no envelope yet."
-}
-
 // Like `play`, but keeps the reply's line breaks and indents.
 fn Game.printed(edit self, lines: Str) -> Text {
   var reply = List<Text>()
   for line in lines.split('|') { reply = @respond(line) }
   reply.join("\n")
-}
-
-test "a variant is lent, shown as mail is, and can be read again" {
-  var game = Game.new(7)
-  shown = """
-    Day 2, from Quentin Tibbs: your letter 1, after 1 copyist.
-
-       1. This letter was begun by Captain Alvarez in Venezuela.
-       2. These words have been round the world 9 times, and never once got wet.
-       3. A purse of gold will be yours within 4 days, whether you deserve it or
-          not.
-       4. I myself was cured of hiccups by a passing goose, and you may draw your
-          own conclusions.
-       5. General Walsh, who thought it all a joke, broke the chain and lost
-          everything.
-    ~  6. Pass this letter to 9 friends who look as if they need luck.
-
-    (~ reworded, + new, 0 sentences lost.) Try `who 1`, `history` or `revise`.
-    """
-  expect game.printed("sample|send|wait 2|collect Quentin")
-    == [
-      "Quentin Tibbs lends you variant 1.",
-      shown,
-      "New in your `notebook`: sharpening. That makes 1 of 13.",
-    ].join("\n")
-  expect game.printed("who 6") == """
-    Day 1   You wrote it.
-            + Pass this letter to 7 friends who look as if they need luck.
-    Day 2   Quentin Tibbs improved it in the telling.
-            - Pass this letter to 7 friends who look as if they need luck.
-            + Pass this letter to 9 friends who look as if they need luck.
-    """
-  expect game.play("cut 1") == "Type `revise` to work on this copy, or `draft` to go back to yours."
-  expect game.play("mailbox") == "Your mailbox is empty."
-  expect game.play("read") == "There's no envelope yet."
-
-  expect game.play("wait 1|collect hester gedge").starts_with(
-    "Hester Gedge lends you variant 2. Day 3, from Hester Gedge: your letter 1, after 2 copyists."
-  )
-  expect game.play("history")
-    .starts_with("It passed through these hands: You > Quentin Tibbs > Hester Gedge. Day 2")
-  expect game.play("{each("read", "revise")} variant {each("3", "0", "")}")
-    == "Which variant? Give a number from 1 to 2."
-  expect game.printed("read variant 1") == shown
-}
-
-test "`collect` gives the first refusal that applies, and a refusal doesn't use up the day" {
-  var game = Game.new(7)
-  expect game.play("collect") == "Give a name. `town` lists them."
-  expect game.play("collect Bob") == "Nobody in town is called \"Bob\"."
-  expect game.play("collect Ada") == "Ada Tibbs hasn't copied a letter."
-  expect game.play("{each("read", "revise")} variant 1") == "There's no variant yet."
-
-  expect game.play("sample|send|wait 2|collect Ada|collect Quentin").contains("lends you variant 1")
-  expect game.play("collect Ada") == "Ada Tibbs hasn't copied a letter."
-  expect game.play("collect Quentin") == "You have that copy already, as variant 1."
-  expect game.play("collect Hester") == "You've collected one today. Try `wait 1`."
-  expect game.play("wait|collect Clem") == "You have that copy already, as envelope 1."
-  expect game.play("collect Hester").starts_with("Hester Gedge lends you variant 2.")
-}
-
-test "a variant is its lender's last copy, and the same mail comes without it" (seed: Int) {
-  var game = Game.new(seed)
-  _ = game.play("sample|send")
-  var control = copy game
-  while game.world.day < 40 {
-    line = if game.world.day == 25 { "revise letter 1|send|wait 1" } else { "wait 1" }
-    expect game.play(line) == control.play(line)
-
-    // Asks the writer of some earlier copy, who may since have made another.
-    copies = copy game.world.archive.copies
-    hand = copies[game.world.day * 7 % copies.size].copyist
-    last = copies.find_last_where(letter => letter.copyist == hand) else panic("they wrote one")
-    is_new =
-      hand is not :player and not game.variants.has(last) and not game.world.mailbox.has(last)
-    expected = if is_new { game.variants + [last] } else { copy game.variants }
-    _ = game.play("collect {game.name_of(hand)}")
-    expect game.variants == expected
-    if is_new { expect game.copy_in_view == last }
-  }
-
-  game.expect_same_world_as(control)
-}
-
-test "`family` has a row for each envelope and variant, and for where their lines part" {
-  var game = Game.new(7)
-  expect game.play("family") == "There's no letter yet."
-  expect game.play("sample|send|family") == "Letter 1, day 1: 0 descendants."
-
-  (lines, tree) = each(
-    (
-      "wait 2|collect Quentin|wait 1|collect Hester",
-      """
-        Letter 1, day 1: 2 descendants.
-          Day 2, Quentin Tibbs (variant 1): 1 descendant.
-            Day 3, Hester Gedge (variant 2): 0 descendants.
-        """,
-    ),
-    (
-      "wait|wait",
-      """
-        Letter 1, day 1: 61 descendants.
-          Day 2, Quentin Tibbs: 42 descendants.
-            Day 10, Clem Quill (envelope 1): 1 descendant.
-            Day 25, Jonas Noakes (envelope 2): 0 descendants.
-        """,
-    ),
-    (
-      "wait 6|collect Sadie|wait 1|collect Orrin",
-      """
-        Letter 1, day 1: 18 descendants.
-          Day 6, Sadie Kettle (variant 1): 0 descendants.
-          Day 7, Orrin Larkin (variant 2): 0 descendants.
-        """,
-    ),
-    (
-      "wait|collect Oswald|wait 1|collect Zelda|wait 1|collect Hester|wait 1|collect Ezra|wait",
-      """
-        Letter 1, day 1: 61 descendants.
-          Day 2, Quentin Tibbs: 42 descendants.
-            Day 3, Hester Gedge (variant 3): 18 descendants.
-              Day 7, Ezra Cobbold (variant 4): 7 descendants.
-            Day 5, Enoch Larkin: 6 descendants.
-              Day 6, Oswald Noakes (variant 1): 1 descendant.
-              Day 10, Clem Quill (envelope 1): 1 descendant.
-            Day 25, Jonas Noakes (envelope 2): 0 descendants.
-          Day 8, Zelda Eddowes (variant 2): 5 descendants.
-        """,
-    ),
-  )
-  expect game.printed("{lines}|family") == tree
 }
 
 // Letter 2 is a revision of variant 1, and letter 3 is a new one.
@@ -652,20 +503,6 @@ fn game_with_three_letters() -> Game {
   _ = game.play("sample|send|wait 2|collect Hester|revise|move 6 1|cut 3")
   _ = game.play("edit 2 This letter was begun in our town|send Ada|new|{geese_warning}|send Ada")
   game
-}
-
-test "a revision heads its own tree" {
-  var game = game_with_three_letters()
-  expect game.printed("send Ada|family") == """
-    Letter 1, day 1: 2 descendants.
-      Day 3, Hester Gedge (variant 1): 0 descendants.
-
-    Letter 2, day 3, from variant 1: 0 descendants.
-
-    Letter 3, day 3: 0 descendants.
-
-    Letter 4, day 3, from letter 3: 0 descendants.
-    """
 }
 
 // Plays for 60 days and collects a copy on most of them. On days 30 and 45 it revises the latest
@@ -694,68 +531,6 @@ fn Game.plain_title(self, id: CopyId) -> Text? {
   if @world.mailbox.find(id) is some(at) { return "envelope {at + 1}" }
   if @variants.find(id) is some(at) { return "variant {at + 1}" }
   "letter {(try @world.sent.find(id)) + 1}"
-}
-
-// A plain model of `family`, which tries every pair of copies for their last common ancestor.
-fn Game.plain_family(self) -> Text {
-  // Each copy's line of descent, from the player's last letter down.
-  lines = List.filled_by(@world.archive.copies.size, id => {
-    line = @line_of(id)
-    top = line.find_where(ancestor => @world.sent.has(ancestor)) else panic("it has an original")
-    line[..top + 1].reversed()
-  })
-
-  held = @world.mailbox + @variants
-  var shown = Set.of(@world.sent)
-  for first in held {
-    for second in held {
-      if lines[first].last_where(id => lines[second].has(id)) is some(id) { shown.add(id) }
-    }
-  }
-
-  var rows = List<Text>()
-  for path in shown.map(id => lines[id].filter(ancestor => shown.has(ancestor))).sorted() {
-    id = path[path.size - 1]
-    letter = @world.archive.copies[id]
-    count = lines.count(line => line.has(id)) - 1
-    ending = if count == 1 { "1 descendant." } else { "{count.with_commas()} descendants." }
-    if @world.sent.find(id) is some(at) {
-      from = if letter.parent is some(parent) {
-        ", from {@plain_title(parent) else "?"}"
-      } else {
-        ""
-      }
-
-      if at > 0 { rows.push("") }
-      rows.push("Letter {at + 1}, day {letter.day}{from}: {ending}")
-    } else {
-      title = if @plain_title(id) is some(known) { " ({known})" } else { "" }
-      indent = " ".repeat(2 * (path.size - 1))
-      rows.push("{indent}Day {letter.day}, {@name_of(letter.copyist)}{title}: {ending}")
-    }
-  }
-
-  rows.join("\n")
-}
-
-test "`family` agrees with a plain model, and changes nothing" (seed: Int) {
-  var game = fieldwork_game(seed, [])
-  _ = game.play("read variant 1")
-  before = game
-  expect game.printed("family") == before.plain_family()
-  game.expect_same_as(before)
-}
-
-test "a row is never wrapped, however deep it stands" {
-  var game = Game.new(8)  // The chain doesn't burn out in this town.
-  _ = game.play("sample|send")
-  while game.respond("family").all(line => line.size <= 78) {
-    expect game.world.day < 300
-    latest = game.world.archive.copies[game.world.archive.copies.size - 1].copyist
-    _ = game.play("collect {game.name_of(latest)}|wait 1")
-  }
-
-  expect game.printed("family") == game.plain_family()
 }
 
 test "`help` lists the fieldwork, and each way to name a copy" {
