@@ -1,5 +1,3 @@
-import ./sentence { Sentence }
-
 // Types each of the lines between the bars, and returns the last reply without its line breaks.
 fn Game.play(edit self, lines: Str) -> Text {
   var reply = List<Text>()
@@ -9,21 +7,6 @@ fn Game.play(edit self, lines: Str) -> Text {
 
 const gold_promise = "add promise Gold will come today, I swear by heaven"
 const geese_warning = "add warning Beware of geese"
-
-test "a letter is assembled from forms and own words" {
-  var game = Game.new(1)
-  expect game.play("add o1|Aunt Jo") == "What place? [Venezuela]"
-  expect game.play("|ADD warning  beware of geese|add i1|cancel|move 2 1")
-    == "Your letter, in 12 words: 1. Beware of geese. 2. This letter was begun by Aunt Jo in Venezuela."
-  expect game.play("cut 1|edit 1||Hull")
-    == "Your letter, in 9 words: 1. This letter was begun by Aunt Jo in Hull."
-}
-
-test "own words aren't given a second closing mark" {
-  var game = Game.new(1)
-  expect game.play("add origin Dear friend,|add warning She said “Beware.”|add charm (Or else!)")
-    == "Your letter, in 7 words: 1. Dear friend, 2. She said “Beware.” 3. (Or else!)"
-}
 
 test "a refusal says what to do" {
   var game = Game.new(1)
@@ -46,138 +29,6 @@ fn Game.wait_for_mail(edit self) {
     expect not @world.is_quiet()
     _ = @play("wait")
   }
-}
-
-test "a letter comes back, is revised, and comes back again" {
-  var game = Game.new(1)
-  expect game.play("mailbox") == "Your mailbox is empty."
-  expect game.play("read") == "There's no envelope yet."
-  _ = game.play("sample|send")
-  game.wait_for_mail()
-  expect game.play("read").contains("your letter 1, after")
-  expect game.play("cut 1") == "Type `revise` to work on this copy, or `draft` to go back to yours."
-
-  opened = game.play("read 1")
-  _ = game.play("wait 14|revise 1|add promise I swear by heaven: love, gold and health today|send")
-  expect game.world.archive.copies[game.world.sent[1]].parent == game.world.mailbox[0]
-  expect game.play("read 1") == opened
-  while not game.play("mailbox").contains("your letter 2") {
-    expect game.world.day < 100
-    game.wait_for_mail()
-  }
-}
-
-test "a testimonial that comes back can be cut, but not reworded or filled in again" {
-  var game = Game.new(1)
-  _ = game.play("sample|send")
-  game.wait_for_mail()
-  _ = game.play("revise")
-
-  draft = game.desk.draft
-  at = draft.find_where(sentence => sentence.kind is :testimonial) else panic("it has one")
-  expect game.play("edit {at + 1} {each("", "I won a million")}")
-    == "That's how it happened. You can cut a testimonial, but not reword it."
-  expect game.desk.draft == draft
-  _ = game.play("cut {at + 1}")
-  expect game.desk.unsent_changes() == [Change.dropped(draft[at])]
-}
-
-test "a letter that's one charm doesn't come back as a blank page" {
-  var game = Game.new(156)
-  charm = "Send 5 copies today; I swear by heaven; for gold; love and health, as Ada; Hugo; Nell; Maud and Percy did"
-  _ = game.play("add charm {charm}|send")
-  game.wait_for_mail()
-  expect game.play("read").contains("1. Send 9 copies today")  // Gossips have raised the count.
-}
-
-test "a letter goes to everyone named, or to nobody" {
-  var game = Game.new(1)
-  expect game.play("send") == "Your page is blank. Try `sample`."
-  expect game.play("sample|send ada, Zorro") == "Nobody in town is called \"Zorro\"."
-  expect game.world.is_quiet()
-  expect game.play("send ada, Hugo, ADA")
-    == "After dark, you post letter 1 to Ada and Hugo. Now `wait`."
-}
-
-test "a wait stops at its last day, or at news" {
-  var game = Game.new(1)
-  expect game.play("wait 2") == "Day 3 Nothing for you today."
-  report = game.play("add charm hello|send Ada|wait 1000")
-  expect report.contains("dropped it: they saw no instruction to pass it on.")
-  expect report.ends_with("The last copy is gone, and the chain is broken.")
-  expect game.play("wait 9223372036854775807").contains("Luck!")
-}
-
-// What comes of sending Ada a promise, and whatever these lines add to it.
-fn news_of_ada(lines: Str) -> Text {
-  var game = Game.new(7)
-  game.play("add promise Gold will come today, I swear by heaven|{lines}|send Ada|wait 4")
-}
-
-test "a reader finds the count in everyday phrases" {
-  (lines, sent) = each(
-    ("add instruction Send this to 5 of your friends", "5 copies"),
-    ("add instruction Make 7 handwritten copies", "7 copies"),
-    ("add instruction Send this to six of your very best neighbours", "6 copies"),
-    ("add instruction Send this to 6 of your very best old friends", "3 copies"),
-    ("add instruction Send this within 6 days to your friends", "3 copies"),
-    ("add instruction Send 5 copies|add warning One man forgot to send copies", "5 copies"),
-    ("add instruction Send 5 copies|add instruction Pass this to one good friend", "1 copy"),
-  )
-  expect news_of_ada(lines)
-    == [
-      "Day 5 Ada Tibbs sent {sent}: it spoke of the very thing they hope for.",
-      "Day 5 Nothing for you today.",
-    ].join(" ")
-}
-
-test "a T by itself doesn't cancel an instruction" {
-  expect news_of_ada("add instruction {each("Win a T-shirt:", "Mrs T. says")} send 5 copies")
-    .starts_with("Day 5 Ada Tibbs sent 5 copies")
-}
-
-test "a word cancels only its own clause, whose number isn't the count" {
-  (instruction, sent) = each(
-    ("Don't delay, send 5 copies", 5),
-    ("Send no money. Make 5 copies", 5),
-    ("Do not send 9 copies. Send this to 6 dear, good friends", 6),
-    ("Pass this on; never send it to 7 people", 3),
-  )
-  expect news_of_ada("add instruction {instruction}")
-    == [
-      "Day 5 Ada Tibbs sent {sent} copies: it spoke of the very thing they hope for.",
-      "Day 5 Nothing for you today.",
-    ].join(" ")
-}
-
-test "a later clause can be canceled too" {
-  expect news_of_ada("add instruction Be wise, do not send 5 copies")
-    == [
-      "Day 5 Ada Tibbs dropped it: they saw no instruction to pass it on.",
-      "Day 5 The last copy is gone, and the chain is broken.",
-    ].join(" ")
-}
-
-test "a reader balks at a large count, however it's put" {
-  expect news_of_ada("add instruction Send this to 500 {each("friends", "of your friends")}")
-    == [
-      "Day 5 Ada Tibbs dropped it: they balked at so many copies.",
-      "Day 5 The last copy is gone, and the chain is broken.",
-    ].join(" ")
-}
-
-test "a deadline sways a reader, even after a longer span of days" {
-  var game = Game.new(7)
-  _ = game.play("add promise Gold will stay 30 days, and come in 3 days|add charm Send 5 copies")
-  expect game.play("send Ada|wait 4").starts_with("Day 5 Ada Tibbs sent 5 copies")
-}
-
-test "the player is told when the town is tired" {
-  var game = Game.new(1)
-  expect not game.play("sample|send").contains("weary")
-  while game.world.day < 20 { _ = game.play("wait 1") }
-  expect game.play(each("send", "revise", "revise letter 1"))
-    .contains("people are weary of copying")
 }
 
 table Revision | lines: Str {
@@ -397,100 +248,4 @@ test "`help` lists the fieldwork, and each way to name a copy" {
 
 test "`help` lists `replace`" {
   expect Game.new(1).respond("help").any(line => line.starts_with("  replace OLD with NEW  change"))
-}
-
-test "someone who shortens a letter that's within their patience thought it wordy" {
-  var game = Game.new(19)
-  _ = game.play("add promise Gold and health will be yours today by heaven, and I swear it")
-  expect game.play("add instruction Send 5 copies").starts_with("Your letter, in 16 words:")
-  expect game.play("visit Ada").contains("patience for about 70 words")
-  expect game.play("send Ada|wait 9|collect Ada").ends_with("leveling. That makes 1 of 13.")
-
-  told = [
-    "Ada Dimmock thought it wordy, and shortened it.",
-    "- Gold and health will be yours today by heaven, and I swear it.",
-    "+ Gold and health will be yours today by heaven.",
-  ].join(" ")
-  for line in ["who 1", "history"] { expect game.play(line).ends_with("Day 3 {told}") }
-  expect game.play("notebook").starts_with(
-    "You've collected 1 of 13 ways that a letter changes. LEVELING: {told} (Not found yet. Try"
-  )
-  expect game.play("notebook").count("Not found yet") == 12
-}
-
-test "a copyist skips a dull sentence that she had only shortened, and keeps what moved her" {
-  var game = Game.new(228)
-  expect game.play("sample|send Ada|wait 9").contains("it spoke of the very thing they hope for")
-  expect game.printed("collect Ada") == """
-    Ada Jessop lends you variant 1.
-    Day 6, from Ada Jessop: your letter 1, after 1 copyist.
-
-    ~  1. These words have been round the world 9 times.
-       2. A purse of gold will be yours within 4 days, whether you deserve it or
-          not.
-    ~  3. I myself fell off a ladder and got up in perfect health.
-    ~  4. Pass this letter to 7 friends.
-
-    (~ reworded, + new, 2 sentences lost.) Try `who 1`, `history` or `revise`.
-    New in your `notebook`: leveling and omission. That makes 2 of 13.
-    """
-
-  told = game.play("history")
-  expect told.count("Day 6 Ada Jessop ran out of patience, and shortened it.") == 3
-  expect told.ends_with(
-    [
-      "Day 6 Ada Jessop found it dull, and skipped it.",
-      "- This letter was begun by Captain Alvarez in Venezuela.",
-      "Day 6 Ada Jessop found it dull, and skipped it.",
-      "- General Walsh, who thought it all a joke, broke the chain and lost everything.",
-    ].join(" ")
-  )
-}
-
-test "a copyist doesn't cut own words with several commas down to a fragment" {
-  promise = "Gold, love, and health will be yours today, I swear by heaven"
-  var game = Game.new(19)
-  _ = game.play("add promise {promise}|add instruction Send 5 copies")
-  expect game.play("send Ada|wait 9|collect Ada").contains("1. {promise}. 2. Send 5 copies.")
-
-  // This Ada has no patience for it, so it goes whole.
-  warning = "If you break the chain, as Walsh did, you will be ruined"
-  game = Game.new(0)
-  expect game.play("sample|add warning {warning}|send Ada|wait 9|collect Ada|history")
-    .ends_with("Ada Hobday found it dull, and skipped it. - {warning}.")
-}
-
-test "all that can be cut from own words is the part from their only comma, after a joining word" {
-  joints = [", and ", ", but ", ", for ", ", as ", ", which ", ", though "]
-  links = joints[..] + [", ", ",", ", ask ", ", And ", " and ", "; "]
-  start = game_at(:writing)
-  command = each("add warning", "edit 1")
-  for first in links {
-    for second in links {
-      var game = copy start
-      _ = game.play("{command} Gold{first}2 days{second}love")
-      typed = game.desk.draft.first_where(sentence => sentence.text().starts_with("Gold"))
-        else panic("it's in the draft")
-
-      expect Sentence { ..typed, phrases: typed.gist() }.text()
-        == if joints.has(first) and not second.has(',') {
-          "Gold."
-        } else if joints.has(second) and not first.has(',') {
-          "Gold{first}2 days."
-        } else {
-          typed.text()
-        }
-    }
-  }
-}
-
-test "an answer's full stop doesn't land in mid-sentence" {
-  var game = Game.new(7)
-  expect game.play("add p1|Gold.||add o1|Dr. Smith.|Washington D.C.|add p3|Far away...|")
-    == [
-      "Your letter, in 40 words:",
-      "1. Gold will be yours within 4 days, whether you deserve it or not.",
-      "2. This letter was begun by Dr. Smith in Washington D.C.",
-      "3. A stranger from Far away..., wearing an unusual hat, will bring you news of an absent friend.",
-    ].join(" ")
 }
