@@ -1,27 +1,15 @@
-// Types each of the lines between the bars, and returns the last reply without its line breaks.
-fn Game.play(edit self, lines: Str) -> Text {
+// The helpers that several features' tests share, and the tests of the game as a whole. A feature's
+// own tests and model are beside its code, as game_drafts.tests is beside game_drafts.stet.
+
+// Types each of the lines between the bars, and returns the last reply.
+fn Game.printed(edit self, lines: Str) -> Text {
   var reply = List<Text>()
   for line in lines.split('|') { reply = @respond(line) }
-  unicode.words(reply.join(" ")).join(" ")
+  reply.join("\n")
 }
 
-const gold_promise = "add promise Gold will come today, I swear by heaven"
-const geese_warning = "add warning Beware of geese"
-
-test "a refusal says what to do" {
-  var game = Game.new(1)
-  expect game.play("cut 1") == "There's no sentence yet."
-  expect game.play("sample|cut 7") == "Which sentence? Give a number from 1 to 6."
-  expect game.play("new york") == "Type `new` by itself."
-  expect game.play("dance") == "I don't know \"dance\". Type `help` for the commands."
-  expect game.play("add i1|0") == "Give a whole number, from 1 up. How many copies? [5]"
-  expect game.desk.draft.size == 6
-}
-
-test "control characters don't reach the terminal" {
-  var game = Game.new(1)
-  expect game.play("add charm \u{1b}[2J").ends_with("1. \u{fffd}[2J.")
-}
+// The same, without the reply's line breaks and indents.
+fn Game.play(edit self, lines: Str) -> Text { unicode.words(@printed(lines)).join(" ") }
 
 fn Game.wait_for_mail(edit self) {
   before = @world.mailbox.size
@@ -29,6 +17,41 @@ fn Game.wait_for_mail(edit self) {
     expect not @world.is_quiet()
     _ = @play("wait")
   }
+}
+
+const gold_promise = "add promise Gold will come today, I swear by heaven"
+const geese_warning = "add warning Beware of geese"
+
+// Games to start from.
+
+// Where a game stands before the lines that a test types.
+table Start | has_mail: Bool | lines: Str {
+  blank     | false          | "new"
+  writing   | false          | "sample"
+  with_mail | true           | "mailbox"
+  studying  | true           | "read"
+  revising  | true           | "revise|cut 1"
+  answering | true           | "revise|add t2|Hull"
+  borrowing | true           | "collect Hugo"
+}
+
+fn game_at(start: Start) -> Game {
+  var game = Game.new(1)
+  if start.has_mail {
+    _ = game.play("sample|send")
+    game.wait_for_mail()
+  }
+
+  _ = game.play(start.lines)
+  game
+}
+
+// Letter 2 is a revision of variant 1, and letter 3 is a new one.
+fn game_with_three_letters() -> Game {
+  var game = Game.new(7)
+  _ = game.play("sample|send|wait 2|collect Hester|revise|move 6 1|cut 3")
+  _ = game.play("edit 2 This letter was begun in our town|send Ada|new|{geese_warning}|send Ada")
+  game
 }
 
 table Revision | lines: Str {
@@ -43,6 +66,95 @@ table Revision | lines: Str {
 
 type Revisions = List<Revision> where it.size <= 6
 
+// Plays for 60 days and collects a copy on most of them. On days 30 and 45 it revises the latest
+// variant, and sends that.
+fn fieldwork_game(seed: Int, revisions: [Revision]) -> Game {
+  var game = Game.new(seed)
+  _ = game.play("sample|send")
+  while game.world.day < 60 {
+    _ = game.play("wait 1|collect {game.world.town.people[game.world.day].first_name}")
+    if game.world.day is 30 | 45 {
+      _ = game.play("draft|revise variant {game.variants.size}")
+      for revision in revisions { _ = game.play(revision.lines) }
+      _ = game.play("send")
+    }
+  }
+
+  game
+}
+
+// Ways to look at a game.
+
+fn Game.expect_same_as(self, other: Game) {
+  expect @desk == other.desk and @copy_in_view == other.copy_in_view and @is_over == other.is_over
+  expect @aside == other.aside and @notebook == other.notebook
+  expect @variants == other.variants and @collected_on == other.collected_on
+  @expect_same_world_as(other)
+}
+
+// Dice can't be compared, so this looks at what they do next.
+fn Game.expect_same_world_as(self, other: Game) {
+  var ours = copy @world, theirs = copy other.world
+  expect ours.day == theirs.day and ours.archive == theirs.archive
+  expect ours.sent == theirs.sent and ours.mailbox == theirs.mailbox
+  expect ours.circulating() == theirs.circulating() and ours.readings == theirs.readings
+  expect ours.lives == theirs.lives and ours.player_diary == theirs.player_diary
+  expect ours.pick_recipients(8) == theirs.pick_recipients(8)
+}
+
+// The copy and its ancestors, newest first.
+fn Game.line_of(self, id: CopyId) -> List<CopyId> {
+  [id] + if @world.archive.copies[id].parent is some(parent) { @line_of(parent) } else { [] }
+}
+
+// The models' own way to name a copy.
+fn Game.plain_title(self, id: CopyId) -> Text? {
+  if @world.mailbox.find(id) is some(at) { return "envelope {at + 1}" }
+  if @variants.find(id) is some(at) { return "variant {at + 1}" }
+  "letter {(try @world.sent.find(id)) + 1}"
+}
+
+// The commands that have no part of their own.
+
+test "`help` lists every command" {
+  expect Game.new(7).printed("help") == """
+      sample            start from a ready-made letter
+      new               start from a blank page
+      forms [KIND]      list the sentences you can build with
+      add FORM          add one and fill in its blanks, as in `add p1`, or write
+                        your own, as in `add warning Beware of geese`
+      edit N [WORDS]    fill in sentence N again, or rewrite it
+      replace OLD with NEW  change a word throughout your letter, except in
+                            testimonials, as in `replace gold with love`
+      cut N             take sentence N out
+      move N TO         put sentence N somewhere else
+      draft             look at your letter
+      back              take up the draft that `new`, `sample` or `revise` put
+                        aside
+      send [NAME, ...]  post it to eight people, or to those you name
+      wait [DAYS]       let time pass, until there's news for you
+      mailbox           list the copies that have come back
+      read [COPY]       open one of them, as in `read 1` or `read envelope 1`, or
+                        a variant, as in `read variant 1`
+      who N             ask who changed sentence N of the letter in view
+      history           see every change to it, including what was lost
+      revise [COPY]     make a copy your draft, as in `revise envelope N`, `revise
+                        variant N` or `revise letter N`
+      collect NAME      borrow the last copy that they wrote, as your next
+                        variant, once a day
+      family            see how your envelopes and variants descend from your
+                        letters
+      compare A with B  see how two copies differ, and who made them differ. Each
+                        is `envelope N` (or just N), `variant N` or `letter N`
+      notebook          see the kinds of change that you've collected
+      news              hear how far your letters have spread, and why not further
+      town              list the townspeople
+      visit NAME        call on one, and hear of their luck
+      help              show this list
+      quit              leave town for good
+    """
+}
+
 test "news and visits tell what became of a letter" {
   var game = Game.new(1)
   _ = game.play("add charm hello|send Ada, Hugo")
@@ -56,6 +168,23 @@ test "news and visits tell what became of a letter" {
   expect game.play("visit ada").contains("and dropped it: they saw no instruction")
   expect not game.play("visit Zelda").contains("Last read")
   expect game.respond("town").size == 65
+}
+
+// What holds for any line.
+
+test "a refusal says what to do" {
+  var game = Game.new(1)
+  expect game.play("cut 1") == "There's no sentence yet."
+  expect game.play("sample|cut 7") == "Which sentence? Give a number from 1 to 6."
+  expect game.play("new york") == "Type `new` by itself."
+  expect game.play("dance") == "I don't know \"dance\". Type `help` for the commands."
+  expect game.play("add i1|0") == "Give a whole number, from 1 up. How many copies? [5]"
+  expect game.desk.draft.size == 6
+}
+
+test "control characters don't reach the terminal" {
+  var game = Game.new(1)
+  expect game.play("add charm \u{1b}[2J").ends_with("1. \u{fffd}[2J.")
 }
 
 table Word    | text: Str {
@@ -103,45 +232,6 @@ table Move    | line: Str {
 
 type Typed = move(Move) | order(Command, Word) | reply(Word) | noise(Command?, Text)
 
-// Where a game stands before the lines that a test types.
-table Start | has_mail: Bool | lines: Str {
-  blank     | false          | "new"
-  writing   | false          | "sample"
-  with_mail | true           | "mailbox"
-  studying  | true           | "read"
-  revising  | true           | "revise|cut 1"
-  answering | true           | "revise|add t2|Hull"
-  borrowing | true           | "collect Hugo"
-}
-
-fn game_at(start: Start) -> Game {
-  var game = Game.new(1)
-  if start.has_mail {
-    _ = game.play("sample|send")
-    game.wait_for_mail()
-  }
-
-  _ = game.play(start.lines)
-  game
-}
-
-fn Game.expect_same_as(self, other: Game) {
-  expect @desk == other.desk and @copy_in_view == other.copy_in_view and @is_over == other.is_over
-  expect @aside == other.aside and @notebook == other.notebook
-  expect @variants == other.variants and @collected_on == other.collected_on
-  @expect_same_world_as(other)
-}
-
-// Dice can't be compared, so this looks at what they do next.
-fn Game.expect_same_world_as(self, other: Game) {
-  var ours = copy @world, theirs = copy other.world
-  expect ours.day == theirs.day and ours.archive == theirs.archive
-  expect ours.sent == theirs.sent and ours.mailbox == theirs.mailbox
-  expect ours.circulating() == theirs.circulating() and ours.readings == theirs.readings
-  expect ours.lives == theirs.lives and ours.player_diary == theirs.player_diary
-  expect ours.pick_recipients(8) == theirs.pick_recipients(8)
-}
-
 // Types a line as `respond` does, and checks what has to hold after any line.
 fn Game.try_line(edit self, line: Str) {
   before = self
@@ -181,71 +271,4 @@ test "every command is tried with every word, wherever the game stands" {
       game.try_line("{verb} {word.text}")
     }
   }
-}
-
-test "`help` lists both ways back" {
-  lines = Game.new(1).respond("help")
-  expect lines.any(line => line.starts_with("  back "))
-  expect lines.any(line => line.contains("`revise letter N`"))
-}
-
-// Like `play`, but keeps the reply's line breaks and indents.
-fn Game.printed(edit self, lines: Str) -> Text {
-  var reply = List<Text>()
-  for line in lines.split('|') { reply = @respond(line) }
-  reply.join("\n")
-}
-
-// Letter 2 is a revision of variant 1, and letter 3 is a new one.
-fn game_with_three_letters() -> Game {
-  var game = Game.new(7)
-  _ = game.play("sample|send|wait 2|collect Hester|revise|move 6 1|cut 3")
-  _ = game.play("edit 2 This letter was begun in our town|send Ada|new|{geese_warning}|send Ada")
-  game
-}
-
-// Plays for 60 days and collects a copy on most of them. On days 30 and 45 it revises the latest
-// variant, and sends that.
-fn fieldwork_game(seed: Int, revisions: [Revision]) -> Game {
-  var game = Game.new(seed)
-  _ = game.play("sample|send")
-  while game.world.day < 60 {
-    _ = game.play("wait 1|collect {game.world.town.people[game.world.day].first_name}")
-    if game.world.day is 30 | 45 {
-      _ = game.play("draft|revise variant {game.variants.size}")
-      for revision in revisions { _ = game.play(revision.lines) }
-      _ = game.play("send")
-    }
-  }
-
-  game
-}
-
-// The copy and its ancestors, newest first.
-fn Game.line_of(self, id: CopyId) -> List<CopyId> {
-  [id] + if @world.archive.copies[id].parent is some(parent) { @line_of(parent) } else { [] }
-}
-
-fn Game.plain_title(self, id: CopyId) -> Text? {
-  if @world.mailbox.find(id) is some(at) { return "envelope {at + 1}" }
-  if @variants.find(id) is some(at) { return "variant {at + 1}" }
-  "letter {(try @world.sent.find(id)) + 1}"
-}
-
-test "`help` lists the fieldwork, and each way to name a copy" {
-  var game = Game.new(1)
-  expect game.play("help").contains(
-    each(
-      "collect NAME",
-      " family ",
-      "compare A with B",
-      "read variant",
-      "revise variant",
-      "envelope N",
-    )
-  )
-}
-
-test "`help` lists `replace`" {
-  expect Game.new(1).respond("help").any(line => line.starts_with("  replace OLD with NEW  change"))
 }

@@ -80,13 +80,9 @@ fn Game.expect_true_credits(edit self) {
         == told.filter(entry => entry.subject == asked.id).map(entry => entry.text).join(" ")
     }
 
-    var original = id, hands: List<Text> = [@name_of(@world.archive.copies[id].copyist)]
-    while @world.archive.copies[original].parent is some(parent) {
-      original = parent
-      hands.insert(0, @name_of(@world.archive.copies[parent].copyist))
-    }
-
-    changes = told[@world.archive.copies[original].sentences.size..].map(entry => entry.text)
+    line = @line_of(id).reversed()
+    hands = line.map(at => @name_of(@world.archive.copies[at].copyist))
+    changes = told[@world.archive.copies[line[0]].sentences.size..].map(entry => entry.text)
     expect @play("history")
       == (["It passed through these hands: {hands.join(" > ")}."] + changes).join(" ")
   }

@@ -50,7 +50,7 @@ test "a wait stops at its last day, or at news" {
 // What comes of sending Ada a promise, and whatever these lines add to it.
 fn news_of_ada(lines: Str) -> Text {
   var game = Game.new(7)
-  game.play("add promise Gold will come today, I swear by heaven|{lines}|send Ada|wait 4")
+  game.play("{gold_promise}|{lines}|send Ada|wait 4")
 }
 
 test "a reader finds the count in everyday phrases" {
