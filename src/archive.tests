@@ -1,22 +1,14 @@
-import ./samples { line, sample_town }
-
-fn neighbor(at: Int) -> Hand { :townsperson(sample_town().everyone()[at]) }
+import ./samples { archive_of, line, neighbor }
 
 // Copies 1 and 2 are made from the original, 3 from 2, and the player revises 3.
 fn family() -> Archive {
-  var archive = Archive.new()
-  letters: List<(CopyId?, Hand, List<Sentence>)> = [
+  archive_of([
     (none, :player, [line(1, "a")]),
     (0, neighbor(0), [line(1, "cousin")]),
     (0, neighbor(1), [line(1, "b")]),
     (2, neighbor(2), [line(1, "b")]),
     (3, :player, []),
-  ]
-  for (parent, copyist, sentences) in letters {
-    _ = archive.file(Letter { parent, copyist, day: 1, sentences })
-  }
-
-  archive
+  ])
 }
 
 test "neither a cousin nor a faithful copyist gets the credit" {

@@ -1,20 +1,8 @@
-import ./archive { Letter }
-import ./samples { line, sample_town }
-
-fn neighbor(at: Int) -> Hand { :townsperson(sample_town().everyone()[at]) }
+import ./samples { archive_of, line, neighbor }
 
 // Anyone who adds a postscript to the original gives it this id.
 fn postscript(text: Str) -> Sentence {
   Sentence { ..line(0, text), id: SentenceId { generation: 1, serial: 1 } }
-}
-
-fn archive_of(letters: [(CopyId?, Hand, List<Sentence>)]) -> Archive {
-  var archive = Archive.new()
-  for (parent, copyist, sentences) in letters {
-    _ = archive.file(Letter { parent, copyist, day: 1, sentences })
-  }
-
-  archive
 }
 
 fn written(sentence: Sentence, hands: [Hand]) -> Side { Side { fate: :written(sentence), hands } }

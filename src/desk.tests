@@ -1,4 +1,4 @@
-import ./samples { catching_letter }
+import ./samples { archive_of, catching_letter }
 import ./sentence { wording }
 
 const my_luck: List<Luck> = [Luck { day: 0, event: "won a ham" }, Luck { day: 0, event: "slept" }]
@@ -43,15 +43,7 @@ test "sentences keep their ids as they're moved and reworded, and no id is used 
 }
 
 test "typing the parent's words back in is no change" {
-  var shelf = Archive.new()
-  id = shelf.file(archive.Letter {
-    parent: none,
-    copyist: :player,
-    day: 1,
-    sentences: catching_letter(),
-  })
-
-  var desk = Desk.new(shelf, id)
+  var desk = Desk.new(archive_of([(none, :player, catching_letter())]), 0)
   desk.reword(0, "something else")
   desk.reword(0, catching_letter()[0].text())
   expect desk.draft == catching_letter()

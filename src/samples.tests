@@ -1,5 +1,6 @@
-// Sentences and people for the other tests.
+// Sentences, people and archives for the other tests.
 import random
+import ./archive { Archive, CopyId, Hand, Letter }
 import ./sentence { Kind, Phrase, Sentence, SentenceId }
 import ./town { Person, Temper, Town }
 
@@ -7,8 +8,8 @@ pub fn line(serial: Int, text: Str) -> Sentence {
   Sentence { id: SentenceId { generation: 0, serial }, kind: :promise, phrases: [:fixed(text)] }
 }
 
-pub fn sample_town() -> Town {
-  var rng = random.new(1)
+pub fn sample_town(seed: Int = 1) -> Town {
+  var rng = random.new(seed)
   Town.invent(edit rng)
 }
 
@@ -23,6 +24,18 @@ pub fn ada(temper: Temper, patience: Int = 100) -> Person {
     patience,
     friends: sample_town().people[0].friends,
   }
+}
+
+pub fn neighbor(at: Int) -> Hand { :townsperson(sample_town().everyone()[at]) }
+
+// Each letter is given as its parent, its copyist and its sentences.
+pub fn archive_of(letters: [(CopyId?, Hand, List<Sentence>)]) -> Archive {
+  var archive = Archive.new()
+  for (parent, copyist, sentences) in letters {
+    _ = archive.file(Letter { parent, copyist, day: 1, sentences })
+  }
+
+  archive
 }
 
 // A letter that spreads well, and has something for every copyist to change.

@@ -1,10 +1,7 @@
-fn town_of(seed: Int) -> Town {
-  var rng = random.new(seed)
-  Town.invent(edit rng)
-}
+import ./samples { sample_town }
 
 test "everyone can be asked for by name" (seed: Int) {
-  town = town_of(seed)
+  town = sample_town(seed)
   id = town.everyone()[seed.floor_mod(town.people.size)]
   expect town.find(town.people[id].first_name.upper_ascii()) == id
   expect town.find(town.people[id].name()) == id
@@ -13,13 +10,13 @@ test "everyone can be asked for by name" (seed: Int) {
 }
 
 test "everyone has eight friends besides themselves" (seed: Int) {
-  town = town_of(seed)
+  town = sample_town(seed)
   for id: PersonId, person in town.people {
     expect Set.of(person.friends).size == 8 and not person.friends.has(id)
   }
 }
 
 test "the seed decides the town" {
-  expect town_of(1) == town_of(1)
-  expect town_of(1) != town_of(2)
+  expect sample_town(1) == sample_town(1)
+  expect sample_town(1) != sample_town(2)
 }
