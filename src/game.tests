@@ -155,6 +155,13 @@ test "`help` lists every command" {
     """
 }
 
+test "`quit` ends the game, even while a blank is asked for" {
+  var game = Game.new(7)
+  expect game.play(each("quit", "add w1|quit"))
+    == "You have broken the chain. Nothing happens, so far."
+  expect game.is_over
+}
+
 test "news and visits tell what became of a letter" {
   var game = Game.new(1)
   _ = game.play("add charm hello|send Ada, Hugo")
@@ -170,6 +177,134 @@ test "news and visits tell what became of a letter" {
   expect game.respond("town").size == 65
 }
 
+test "`news` and `visit` follow a chain as it spreads" {
+  var game = Game.new(7)
+  expect game.play("news") == "Day 1 in Ganderford. Weary of copying: 0 of 64."
+  expect game.play("sample|send Ada, Hugo, Quentin")
+    == "After dark, you post letter 1 to Ada, Hugo and Quentin. Now `wait`."
+  expect game.printed("wait 6") == """
+    Day 5   Ada Tibbs sent 7 copies: it spoke of the very thing they hope for.
+    Day 5   Quentin Tibbs sent 7 copies: somebody swore that it worked.
+    Day 6   Hugo Whelk sent 7 copies: it spoke of the very thing they hope for.
+    Day 7   Nothing for you today.
+    """
+  expect game.printed("news") == """
+    Day 7 in Ganderford. Weary of copying: 4 of 64.
+
+    Letter 1 has reached 5 people and been passed on 4 times, with 25 in the post.
+      Dropped 1 time: they had copied one too lately.
+      Dropped 1 time: they balked at so many copies.
+      In 25 of 25: A purse of gold will be yours within 4 days, whether you
+                   deserve it or not.
+      In 25 of 25: I myself was cured of hiccups by a passing goose, and you may
+                   draw your own conclusions.
+      In 25 of 25: General Walsh, who thought it all a joke, broke the chain and
+                   lost everything.
+    """
+  expect game.printed("visit Ada") == """
+    Ada Tibbs, carter, hopes for money. Dislikes a threat, and can't bear to pass
+    one on. Has patience for about 90 words, and writes to Lottie, Alfie, Edwin,
+    Mabel, Rhoda, Dinah, Phoebe and Enoch.
+    Is weary of copying just now.
+    Last read a copy on day 5, and sent 7 copies: it spoke of the very thing they
+    hope for.
+    Has had no luck yet.
+    """
+  expect game.play("send Ada|wait 9") == "Day 9 An envelope lands in your mailbox. Type `read 1`."
+  expect game.printed("visit Noah") == """
+    Noah Gedge, thatcher, hopes for money. Loves a true story, and never tells a
+    number the same way twice. Has patience for about 150 words, and writes to
+    Wilf, Lemuel, Clem, Cyrus, Ursula, Thea, Edwin and Bertha.
+    Is weary of copying just now.
+    Last read a copy on day 8, and sent 7 copies: it spoke of the very thing they
+    hope for.
+    Tells you of their luck:
+    Day 5   "I guessed the weight of the vicar's pig."
+    """
+}
+
+test "`visit` needs the name of someone in town" {
+  var game = Game.new(7)
+  expect game.printed("visit ada tibbs") == """
+    Ada Tibbs, carter, hopes for money. Dislikes a threat, and can't bear to pass
+    one on. Has patience for about 90 words, and writes to Lottie, Alfie, Edwin,
+    Mabel, Rhoda, Dinah, Phoebe and Enoch.
+    Has had no luck yet.
+    """
+  expect game.play("visit Bob") == "Nobody in town is called \"Bob\"."
+  expect game.play("visit") == "Give a name. `town` lists them."
+}
+
+test "`town` lists everyone by name" {
+  expect Game.new(7).printed("town") == """
+    NAME               TRADE         TEMPER     HOPES FOR
+    Ada Tibbs          carter        kindly     money
+    Agnes Eddowes      cooper        thrifty    a homecoming
+    Alfie Inchbald     hatter        gossipy    money
+    Amos Quill         glazier       thrifty    a homecoming
+    Barnaby Sallow     beekeeper     dreamy     health
+    Beatrix Cobbold    innkeeper     skeptical  money
+    Bertha Yaxley      baker         kindly     a good harvest
+    Bram Oddie         draper        devout     a homecoming
+    Cecily Cobbold     clockmaker    thrifty    money
+    Clem Quill         weaver        gossipy    money
+    Cora Cobbold       baker         anxious    love
+    Cyrus Rudd         cooper        skeptical  a good harvest
+    Delia Gedge        mole-catcher  homebound  a homecoming
+    Dinah Mudge        chandler      gossipy    money
+    Dorcas Inchbald    gravedigger   kindly     love
+    Edith Oddie        nurse         kindly     health
+    Edwin Whelk        beekeeper     skeptical  a good harvest
+    Effie Mudge        cooper        gossipy    money
+    Enoch Larkin       fishmonger    homebound  health
+    Ezra Cobbold       piano-tuner   devout     money
+    Felix Cobbold      baker         dreamy     love
+    Flora Blunt        miller        kindly     a good harvest
+    Gideon Quill       farrier       skeptical  a homecoming
+    Greta Varley       lamplighter   kindly     a good harvest
+    Hattie Crake       printer       gossipy    love
+    Hester Gedge       fishmonger    anxious    money
+    Horace Oddie       mole-catcher  homebound  money
+    Hugo Whelk         wheelwright   thrifty    money
+    Ida Pargeter       teacher       dreamy     a homecoming
+    Ines Rudd          piano-tuner   thrifty    money
+    Ivo Fenn           innkeeper     devout     love
+    Jasper Whelk       fishmonger    gossipy    money
+    Jemima Dimmock     gravedigger   devout     money
+    Jonas Noakes       farrier       kindly     a good harvest
+    Keziah Gedge       printer       gossipy    love
+    Lemuel Oddie       weaver        devout     money
+    Lottie Applegarth  beekeeper     kindly     health
+    Mabel Quill        thatcher      anxious    a good harvest
+    Maud Mudge         teacher       dreamy     health
+    Milo Dimmock       clockmaker    anxious    a good harvest
+    Minna Cobbold      thatcher      homebound  a homecoming
+    Nell Yaxley        weaver        thrifty    love
+    Noah Gedge         thatcher      gossipy    money
+    Olive Blunt        shepherd      skeptical  health
+    Orrin Larkin       thatcher      devout     a good harvest
+    Oswald Noakes      mole-catcher  anxious    love
+    Percy Kettle       bell-ringer   anxious    health
+    Phoebe Rudd        eel-catcher   skeptical  money
+    Quentin Tibbs      miller        gossipy    a good harvest
+    Rhoda Cobbold      brewer        dreamy     love
+    Rufus Gedge        eel-catcher   kindly     love
+    Sadie Kettle       nurse         homebound  a good harvest
+    Silas Noakes       teacher       devout     a homecoming
+    Tabitha Quill      shepherd      homebound  love
+    Thea Blunt         weaver        thrifty    love
+    Tobias Rudd        beekeeper     skeptical  love
+    Una Pargeter       piano-tuner   gossipy    a homecoming
+    Ursula Hobday      mole-catcher  devout     love
+    Vera Cobbold       carter        homebound  health
+    Virgil Whelk       chandler      devout     a homecoming
+    Wilf Varley        cobbler       kindly     health
+    Winnie Blunt       organist      gossipy    money
+    Yorick Kettle      weaver        gossipy    money
+    Zelda Eddowes      printer       gossipy    health
+    """
+}
+
 // What holds for any line.
 
 test "a refusal says what to do" {
@@ -177,6 +312,7 @@ test "a refusal says what to do" {
   expect game.play("cut 1") == "There's no sentence yet."
   expect game.play("sample|cut 7") == "Which sentence? Give a number from 1 to 6."
   expect game.play("new york") == "Type `new` by itself."
+  expect game.play("help me") == "Type `help` by itself."
   expect game.play("dance") == "I don't know \"dance\". Type `help` for the commands."
   expect game.play("add i1|0") == "Give a whole number, from 1 up. How many copies? [5]"
   expect game.desk.draft.size == 6

@@ -14,6 +14,34 @@ test "the player's own changes are credited to the player, sent or not" {
     ].join(" ")
 }
 
+test "an unsent new order is credited too, and a refused `move` or `cut` isn't" {
+  var game = Game.new(7)
+  expect game.printed("add charm Bow twice|add charm Hum|add charm Hop|send Ada|move 3 to 1") == """
+    Your letter, in 4 words:
+       1. Hop.
+       2. Bow twice.
+       3. Hum.
+    """
+  expect game.play("move 1") == "Give two numbers, as in `move 3 1`."
+  expect game.play("cut 4") == "Which sentence? Give a number from 1 to 3."
+  expect game.printed("cut 2|edit 1 Skip|history") == """
+    It passed through these hands: You.
+    Unsent  You reworded it.
+            - Hop.
+            + Skip.
+    Unsent  You cut it.
+            - Bow twice.
+    Unsent  You put the sentences in a new order.
+    """
+  expect game.printed("who 1") == """
+    Day 1   You wrote it.
+            + Hop.
+    Unsent  You reworded it.
+            - Hop.
+            + Skip.
+    """
+}
+
 test "the last person named for a sentence is the one whose copy first had those words" {
   var game = Game.new(each(1..=3))
   _ = game.play("sample|send")

@@ -38,6 +38,7 @@ test "the player is told when the town is tired" {
 
 test "a wait stops at its last day, or at news" {
   var game = Game.new(1)
+  expect game.play("wait 0") == "Give a whole number, from 1 up."
   expect game.play("wait 2") == "Day 3 Nothing for you today."
   report = game.play("add charm hello|send Ada|wait 1000")
   expect report.contains("dropped it: they saw no instruction to pass it on.")

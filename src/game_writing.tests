@@ -1,5 +1,53 @@
 import ./sentence { Sentence }
 
+test "`forms` lists every form, or those of one kind" {
+  var game = Game.new(7)
+  expect game.printed("forms") == """
+    ORIGINS
+      o1  This letter was begun by <name> in <place>.
+      o2  These words have been round the world <so many times>, and never once
+          got wet.
+      o3  This letter fell from heaven on <place> <so many years> ago, narrowly
+          missing a bishop.
+    PROMISES
+      p1  <boon> will be yours within <so many days>, whether you deserve it or
+          not.
+      p2  Keep the chain whole and you shall have <boon> and <boon>, though not in
+          that order.
+      p3  A stranger from <place>, wearing an unusual hat, will bring you <boon>.
+      p4  <name> will bless your house with <boon>, and ask nothing for it.
+    TESTIMONIALS
+      t1  I myself <luck>, and you may draw your own conclusions.
+      t2  I write from <place> to swear that I <luck>.
+      t3  Laugh if you like, but I <luck>.
+    WARNINGS
+      w1  <name>, who thought it all a joke, broke the chain and <doom>.
+      w2  A clerk in <place> left this letter in a drawer for <so many days> and
+          <doom>.
+      w3  Beware the fate of <name>, who lined a birdcage with this letter and
+          <doom>.
+    INSTRUCTIONS
+      i1  Send <so many copies> within <so many days>, in your best handwriting.
+      i2  Pass this letter to <so many friends> who look as if they need luck.
+      i3  Make <so many copies> before midnight, and do not change a single word.
+    CHARMS
+      c1  Turn round <so many times> and bow toward <place>.
+      c2  Say a prayer for <name>, who licked the first stamp.
+    Add one by its code, as in `add p1`.
+    """
+  expect game.printed("forms Warnings") == """
+    WARNINGS
+      w1  <name>, who thought it all a joke, broke the chain and <doom>.
+      w2  A clerk in <place> left this letter in a drawer for <so many days> and
+          <doom>.
+      w3  Beware the fate of <name>, who lined a birdcage with this letter and
+          <doom>.
+    Add one by its code, as in `add p1`.
+    """
+  expect game.play("forms spells")
+    == "The kinds are: origin, promise, testimonial, warning, instruction, charm."
+}
+
 test "a letter is assembled from forms and own words" {
   var game = Game.new(1)
   expect game.play("add o1|Aunt Jo") == "What place? [Venezuela]"
@@ -7,6 +55,22 @@ test "a letter is assembled from forms and own words" {
     == "Your letter, in 12 words: 1. Beware of geese. 2. This letter was begun by Aunt Jo in Venezuela."
   expect game.play("cut 1|edit 1||Hull")
     == "Your letter, in 9 words: 1. This letter was begun by Aunt Jo in Hull."
+}
+
+test "a blank for a number is asked for again until it gets one" {
+  var game = Game.new(7)
+  expect game.printed("add i1") == """
+    Fill in each blank. An empty line takes the [suggestion], and `cancel` stops.
+    How many copies? [5]
+    """
+  expect game.printed("0") == """
+    Give a whole number, from 1 up.
+    How many copies? [5]
+    """
+  expect game.printed("99999999999999999999") == """
+    Nobody can count that high.
+    How many copies? [5]
+    """
 }
 
 test "an answer's full stop doesn't land in mid-sentence" {
@@ -61,6 +125,54 @@ test "a copyist doesn't cut own words with several commas down to a fragment" {
   game = Game.new(0)
   expect game.play("sample|add warning {warning}|send Ada|wait 9|collect Ada|history")
     .ends_with("Ada Hobday found it dull, and skipped it. - {warning}.")
+}
+
+test "a testimonial is picked from the player's diary, and can't be typed" {
+  var game = Game.new(7)
+  expect game.printed("add t1") == """
+    Fill in each blank. An empty line takes the [suggestion], and `cancel` stops.
+       1. I heard from a cousin long absent.
+       2. I fell off a ladder and got up in perfect health.
+       3. I was cured of hiccups by a passing goose.
+    Which stroke of your own luck? [3]
+    """
+  expect game.printed("9") == """
+    Which one? Give a number from 1 to 3.
+       1. I heard from a cousin long absent.
+       2. I fell off a ladder and got up in perfect health.
+       3. I was cured of hiccups by a passing goose.
+    Which stroke of your own luck? [3]
+    """
+  expect game.printed("2") == """
+    Your letter, in 19 words:
+       1. I myself fell off a ladder and got up in perfect health, and you may
+          draw your own conclusions.
+    """
+  expect game.play("edit 1")
+    == "That's how it happened. You can cut a testimonial, but not reword it."
+  expect game.play("add testimonial I won a million")
+    == "You can only testify to luck that you've had. Try `add t1`."
+}
+
+test "new luck ends a wait, and is the suggestion for a testimonial" {
+  var game = Game.new(7)
+  expect game.printed("wait") == """
+    Day 28  Luck! You write in your diary: "I was repaid a debt from my
+            schooldays."
+    """
+  expect game.printed("add t3") == """
+    Fill in each blank. An empty line takes the [suggestion], and `cancel` stops.
+       1. I heard from a cousin long absent.
+       2. I fell off a ladder and got up in perfect health.
+       3. I was cured of hiccups by a passing goose.
+       4. I was repaid a debt from my schooldays.
+    Which stroke of your own luck? [4]
+    """
+  expect game.printed("") == """
+    Your letter, in 13 words:
+       1. Laugh if you like, but I was repaid a debt from my schooldays.
+    """
+  expect game.play("wait 1") == "Day 29 Nothing for you today."
 }
 
 test "a testimonial that comes back can be cut, but not reworded or filled in again" {

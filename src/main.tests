@@ -14,5 +14,8 @@ test "the game ends at quit, or at the end of its input" with scenarios {
 }
 
 test "a seed has to be a number" with scenarios {
-  with_game(() => { expect run_command("--seed soon").exit_code == 2 })
+  with_game(() => {
+    refused = run_command("--seed soon")
+    expect refused.exit_code == 2 and refused.stdout.is_empty() and refused.stderr.contains("seed")
+  })
 }
