@@ -77,11 +77,14 @@ fn Game.act(edit self, line: Str, edit page: Page) {
   // A refused line changes nothing: not the draft, the town, the dice or what's in view.
   claim if fails { identical(self, old self) }
 
-  // Filling in a blank leaves alone the draft that's aside, how this one began, and the variants.
-  claim if old @desk.is_asking() { identical(@aside, old @aside) }
-  claim if old @desk.is_asking() { @desk.began_as == old @desk.began_as }
+  // An answer can only fill in the draft and show it, or quit. How the draft began stays the same.
   claim if old @desk.is_asking() {
-    @variants == old @variants and @collected_on == old @collected_on
+    identical(self, Game {
+      ..old self,
+      desk: @desk,
+      copy_in_view: @copy_in_view,
+      is_over: @is_over,
+    }) and @desk.began_as == old @desk.began_as
   }
 
   if @desk.is_asking() {
@@ -96,58 +99,14 @@ fn Game.run(edit self, verb: Command, rest: Str, edit page: Page) {
   proved require not @desk.is_asking()
 
   claim if fails { identical(self, old self) }
+  claim changes_only_what_it_may(verb, old self, self)
+  claim if succeeds { follows_the_rule_for_drafts(verb, old self, self) }
 
-  // An untouched draft never costs the player unsent work.
+  // A draft that's aside can always be had back, and an untouched one never costs unsent work.
+  claim if verb is :back and old @aside is not none { succeeds }
   claim if (old @desk).is_untouched() and old @aside is some(work) and not work.is_untouched() {
     identical(@aside, old @aside) or identical(@desk, work)
   }
-
-  // A draft is judged untouched by how it read when one of these left it.
-  claim if succeeds and verb is :new | :sample | :revise | :send {
-    @desk.began_as == wording(@desk.draft)
-  } else if verb is not :back {
-    @desk.began_as == old @desk.began_as
-  }
-
-  // Any other draft that's replaced is put aside whole, unless it's blank. Nothing else disturbs
-  // one there.
-  claim if succeeds
-      and verb is :new | :sample | :revise | :back
-      and not (old @desk.draft).is_empty()
-      and (verb is :back
-        or not (old @desk).is_untouched()
-        or if old @aside is some(aside) { aside.is_untouched() }) {
-    identical(@aside, some(old @desk))
-  } else if succeeds and verb is :back {
-    @aside is none
-  } else {
-    identical(@aside, old @aside)
-  }
-
-  // `back` takes up just what was put aside, whenever there is something.
-  claim if verb is :back {
-    if old @aside is some(aside) {
-      succeeds and identical(@desk, aside) and @copy_in_view is none
-    } else {
-      fails
-    }
-  }
-
-  // Going back changes nothing in the town, or in any posted copy.
-  claim if verb is :new | :sample | :revise | :back { identical(@world, old @world) }
-
-  // Nor does replacing a word.
-  claim if verb is :replace { identical(@world, old @world) }
-
-  // Nor does collecting, and only that changes the variants.
-  claim if verb is :collect {
-    identical(@world, old @world) and identical(@desk, old @desk)
-  } else {
-    @variants == old @variants and @collected_on == old @collected_on
-  }
-
-  // These change nothing, not even what's in view.
-  claim if verb is :family | :compare { identical(self, old self) }
 
   // The numbers on the screen are that copy's, so they'd pick the wrong sentence of the draft.
   if verb.acts_on_draft() and @copy_in_view is not none {
@@ -182,6 +141,23 @@ fn Game.run(edit self, verb: Command, rest: Str, edit page: Page) {
     :help => command.help(edit page)
     :quit => @quit(edit page)
   }
+}
+
+// Each arm names all that its commands may change. The world holds the town, its dice and every
+// posted copy, so only `send` and `wait` touch those.
+spec fn changes_only_what_it_may(verb: Command, before: Game, after: Game) -> Bool {
+  Game { world, desk, aside, notebook, variants, collected_on, copy_in_view, is_over, .. } = after
+  identical(after, match verb {
+    :add | :edit | :replace | :cut | :move => Game { ..before, desk }
+    :new | :sample | :revise | :back => Game { ..before, desk, aside, copy_in_view }
+    :draft => Game { ..before, copy_in_view }
+    :send => Game { ..before, world, desk }
+    :wait => Game { ..before, world }
+    :read => Game { ..before, copy_in_view, notebook }
+    :collect => Game { ..before, copy_in_view, notebook, variants, collected_on }
+    :quit => Game { ..before, is_over }
+    else => before
+  })
 }
 
 fn Game.quit(edit self, edit page: Page) {
