@@ -9,8 +9,8 @@ pub type Hand = player | townsperson(PersonId)
 
 // Why a townsperson changed a sentence.
 pub table Motive | deed: Str {
-  shortened      | "ran out of patience, and shortened it"
-  tightened      | "thought it wordy, and shortened it"
+  lost_patience  | "ran out of patience, and shortened it"
+  thought_wordy  | "thought it wordy, and shortened it"
   skipped        | "found it dull, and skipped it"
   testified      | "had a stroke of luck, and added it"
   believed       | "believes it, and added it"

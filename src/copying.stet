@@ -20,6 +20,11 @@ pub data Copyist {
 
 pub data Transcript { sentences: List<Sentence>, motives: Map<SentenceId, Motive> }
 
+// A copyist adds at most one testimonial and one postscript, so each has a fixed serial in its id.
+// The generation tells them from those that earlier copyists added.
+const testimonial_serial = 0
+const postscript_serial = 1
+
 type Trim = keep | shorten | skip
 
 // `generation` is the new copy's.
@@ -54,7 +59,7 @@ pub fn copy_out(
 
   // Nobody leaves out a sentence that asks for copies, for any reason.
   claim every sentence in letter {
-    if reading.request_in(sentence.text()) is not none { has_id(result.sentences, sentence.id) }
+    if reading.asks_for_copies(sentence.text()) { has_id(result.sentences, sentence.id) }
   }
 
   claim if has_distinct_ids(letter) and is_older_than(letter, generation) {
@@ -69,22 +74,21 @@ pub fn copy_out(
     invariant if has_distinct_ids(letter) { has_distinct_ids(sentences) }
     invariant gives_true_reasons(motives, letter, copyist.reader.person.patience)
     invariant every done in letter[..at] {
-      if reading.request_in(done.text()) is not none { has_id(sentences, done.id) }
+      if reading.asks_for_copies(done.text()) { has_id(sentences, done.id) }
     }
 
     match trims[at] {
       :skip => motives[sentence.id] = :skipped
       :shorten => {
         sentences.push(Sentence { ..sentence, phrases: sentence.gist() })
-        motives[sentence.id] = if is_too_long { :shortened } else { :tightened }
+        motives[sentence.id] = if is_too_long { :lost_patience } else { :thought_wordy }
       }
       // Retelling a testimonial would make it tell of luck that nobody had.
       :keep if sentence.kind is :testimonial => sentences.push(sentence)
       :keep => match quirks.retell(copyist.reader.person, sentence, edit rng) {
         none => sentences.push(sentence)
         // Even a skeptic leaves in what they're busy obeying.
-        some(:struck_out(_)) if reading.request_in(sentence.text()) is not none =>
-          sentences.push(sentence)
+        some(:struck_out(_)) if reading.asks_for_copies(sentence.text()) => sentences.push(sentence)
         some(:struck_out(motive)) => motives[sentence.id] = motive
         some(:reworded(phrases, motive)) => {
           sentences.push(Sentence { ..sentence, phrases })
@@ -95,14 +99,15 @@ pub fn copy_out(
   }
 
   if luck.coincidence(copyist.diary, copyist.arrived) is some(stroke) {
-    id = SentenceId { generation, serial: 0 }
+    id = SentenceId { generation, serial: testimonial_serial }
     phrases = luck.testimony(copyist.reader.person, stroke, copyist.arrived)
     sentences.insert(place_for_testimonial(sentences), Sentence { id, kind: :testimonial, phrases })
     motives[id] = :testified
   }
 
   prove if has_distinct_ids(letter) and is_older_than(letter, generation) {
-    has_distinct_ids(sentences) and not has_id(sentences, SentenceId { generation, serial: 1 })
+    has_distinct_ids(sentences)
+      and not has_id(sentences, SentenceId { generation, serial: postscript_serial })
   }
 
   if postscript(copyist.reader, letter, generation, edit rng) is some(charm) {
@@ -116,7 +121,7 @@ pub fn copy_out(
 fn postscript(reader: Reader, letter: [Sentence], generation: Int, edit rng: Rng) -> Sentence? {
   if not rng.chance(0.15) { return none }
   belief = town.pick(edit rng, quirks.postscripts(reader.person.temper))
-  id = SentenceId { generation, serial: 1 }
+  id = SentenceId { generation, serial: postscript_serial }
   charm = Sentence { id, kind: :charm, phrases: [:fixed("P.S. {belief}")] }
   if letter.any(sentence => sentence.phrases == charm.phrases) { none } else { charm }
 }
@@ -140,7 +145,9 @@ spec fn gives_true_reasons(
   patience: Int,
 ) -> Bool {
   every _, motive in motives {
-    if motive is :shortened | :tightened { (motive is :shortened) == (words_in(letter) > patience) }
+    if motive is :lost_patience | :thought_wordy {
+      (motive is :lost_patience) == (words_in(letter) > patience)
+    }
   }
 }
 
@@ -174,9 +181,9 @@ fn plan_trims(reader: Reader, letter: [Sentence], edit rng: Rng) -> List<Trim> {
   // However it's trimmed, a sentence that asked for copies still does.
   claim result.size == letter.size
   claim every at, sentence in letter {
-    if reading.request_in(sentence.text()) is not none {
+    if reading.asks_for_copies(sentence.text()) {
       result[at] is :keep
-        or (result[at] is :shorten and reading.request_in(short_text(sentence)) is not none)
+        or (result[at] is :shorten and reading.asks_for_copies(short_text(sentence)))
     }
   }
 
@@ -214,14 +221,14 @@ fn plan_trims(reader: Reader, letter: [Sentence], edit rng: Rng) -> List<Trim> {
         and not loses_request(texts[at], short) {
       trims[at] = :shorten
       excess -= saving
-    } else if excess > 0 and reading.request_in(texts[at]) is none {
+    } else if excess > 0 and not reading.asks_for_copies(texts[at]) {
       // Any duller sentences that were only shortened go first.
       while excess > 0 and interests[dullest_first[reconsidered]] < interests[at] {
         invariant is_trimmed_in_order(dullest_first, trims, texts, rank, reconsidered, excess)
 
         duller = dullest_first[reconsidered]
         reconsidered += 1
-        if trims[duller] is :shorten and reading.request_in(texts[duller]) is none {
+        if trims[duller] is :shorten and not reading.asks_for_copies(texts[duller]) {
           trims[duller] = :skip
           excess -= word_count(short_text(letter[duller]))
         }
@@ -239,7 +246,7 @@ fn plan_trims(reader: Reader, letter: [Sentence], edit rng: Rng) -> List<Trim> {
 
 spec fn is_better_skipped(reader: Reader, text: Text, than: Text) -> Bool {
   reading.interest(reader, text) < reading.interest(reader, than)
-    and reading.request_in(text) is none
+    and not reading.asks_for_copies(text)
 }
 
 fn short_text(sentence: Sentence) -> Text {
@@ -248,5 +255,5 @@ fn short_text(sentence: Sentence) -> Text {
 
 // In the player's own words, the afterthought may be the instruction: "Be quick, and send it on".
 fn loses_request(whole: Str, short: Str) -> Bool {
-  reading.request_in(whole) is not none and reading.request_in(short) is none
+  reading.asks_for_copies(whole) and not reading.asks_for_copies(short)
 }

@@ -61,7 +61,7 @@ test "nobody skips a sentence as dull, and keeps a duller one that asks for noth
     transcript = copied(letter, seed, patience, temper)
     for skipped in letter.filter(sentence => transcript.motives.get(sentence.id) == :skipped) {
       for kept in letter.filter(sentence => transcript.survivors().has(sentence.id.serial)) {
-        expect reading.request_in(kept.text()) is not none
+        expect reading.asks_for_copies(kept.text())
           or reading.interest(reader, kept.text()) >= reading.interest(reader, skipped.text())
       }
     }
@@ -73,14 +73,14 @@ fn plain_trims(reader: Reader, letter: [Sentence], edit rng: Rng) -> List<Trim> 
   var order = List.filled_by(letter.size, at => at), trims = List.filled(letter.size, Trim.keep)
   rng.shuffle(edit order)
   interests = wording(letter).map(text => reading.interest(reader, text))
-  asks = wording(letter).map(text => reading.request_in(text) is not none)
+  asks = wording(letter).map(text => reading.asks_for_copies(text))
   order.sort_by(at => interests[at])
 
   for at in order {
     short = Sentence { ..letter[at], phrases: letter[at].gist() }
     if short != letter[at]
         and rng.chance(if fits(reader, letter, trims) { 0.03 } else { 0.7 })
-        and (not asks[at] or reading.request_in(short.text()) is not none) {
+        and (not asks[at] or reading.asks_for_copies(short.text())) {
       trims[at] = :shorten
     } else if not asks[at] {
       duller = order.filter(other => interests[other] < interests[at] and trims[other] is :shorten)
@@ -117,11 +117,11 @@ test "shortening drops the asides" {
   long = Sentence { ..line(1, ""), phrases: [:fixed("it rains"), :aside(", as so often")] }
   transcript = copied([long], 2, patience: 2)
   expect wording(transcript.sentences) == ["It rains."]
-  expect transcript.motives.get(long.id) == :shortened
+  expect transcript.motives.get(long.id) == :lost_patience
 }
 
 test "patience is blamed for a letter that's one word over it, and not for one that just fits" {
-  (patience, motive) = each((4, Motive.shortened), (5, Motive.tightened))
+  (patience, motive) = each((4, Motive.lost_patience), (5, Motive.thought_wordy))
   long = Sentence { ..line(1, ""), phrases: [:fixed("it rains"), :aside(", as so often")] }
   given = List.filled_by(200, seed => copied([long], seed, patience).motives.get(long.id))
   expect Set.of(given.filter_map(why => why).filter(why => why is not :skipped)).keys() == [motive]
@@ -142,7 +142,7 @@ test "shortening may cut an instruction's count" {
   asking = Sentence { ..line(1, ""), phrases: forms.own_words("Pass this on, and make 5 copies") }
   transcript = copied([asking], 2, patience: 0)
   expect wording(transcript.sentences) == ["Pass this on."]
-  expect transcript.motives.get(asking.id) == :shortened
+  expect transcript.motives.get(asking.id) == :lost_patience
 }
 
 test "a skeptic strikes out an origin or a charm, unless it asks for copies" {

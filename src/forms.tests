@@ -7,7 +7,7 @@ expect Set.of(catalog.map(entry => entry.code)).size == catalog.size
 
 test "only instructions ask for copies, and only testimonials tell of luck" {
   entry = each(catalog)
-  expect (reading.request_in(joined(entry.phrases)) is not none) == (entry.kind is :instruction)
+  expect reading.asks_for_copies(joined(entry.phrases)) == (entry.kind is :instruction)
   expect entry.phrases.has(:detail(:luck, "")) == (entry.kind is :testimonial)
 }
 

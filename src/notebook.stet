@@ -46,17 +46,17 @@ pub fn Notebook.progress(self) -> Text { "{@specimens.size} of {Term.all.size}" 
 pub fn Notebook.is_complete(self) -> Bool { @specimens.size == Term.all.size }
 
 table term_for(motive: Motive) -> Term {
-  :shortened or :tightened => :leveling
-  :skipped                 => :omission
-  :testified               => :memorate
-  :believed                => :accretion
-  :wished                  => :assimilation
-  :exaggerated             => :sharpening
-  :feared                  => :escalation
-  :softened                => :bowdlerizing
-  :economized              => :quota_decay
-  :hallowed                => :sanctification
-  :localized               => :oicotype
-  :doubted                 => :rationalization
-  :misread                 => :corruption
+  :lost_patience or :thought_wordy => :leveling
+  :skipped                         => :omission
+  :testified                       => :memorate
+  :believed                        => :accretion
+  :wished                          => :assimilation
+  :exaggerated                     => :sharpening
+  :feared                          => :escalation
+  :softened                        => :bowdlerizing
+  :economized                      => :quota_decay
+  :hallowed                        => :sanctification
+  :localized                       => :oicotype
+  :doubted                         => :rationalization
+  :misread                         => :corruption
 }

@@ -18,7 +18,7 @@ pub fn retell(person: Person, sentence: Sentence, edit rng: Rng) -> Retelling? {
   }
 
   claim if result is some(:struck_out(motive) | :reworded(_, motive)) {
-    motive is not :shortened | :tightened | :skipped
+    motive is not :lost_patience | :thought_wordy | :skipped
   }
 
   if objection(person.temper, sentence.kind) is some(motive) and rng.chance(strike_chance) {

@@ -222,7 +222,7 @@ const holy_words = "saint god heaven pray prayer bless blessed blessing angel an
 
 // The last instruction that gives a count wins, so a passing mention of the post can't undo it.
 fn copies_asked(wording: [Text]) -> Int? {
-  claim (result is none) == every text in wording { request_in(text) is none }
+  claim (result is none) == every text in wording { not asks_for_copies(text) }
   claim every at, text in wording {
     if gives_count(text)
         and every later in at + 1..wording.size { not gives_count(wording[later]) } {
@@ -232,14 +232,16 @@ fn copies_asked(wording: [Text]) -> Int? {
 
   claim if every text in wording { not gives_count(text) } { result is none or result == 3 }
 
-  requests = wording.filter(text => request_in(text) is not none)
+  requests = wording.filter(text => asks_for_copies(text))
   numbered = requests.last_where(text => count_in(words_of(text)) is not none)
   request_in(try (numbered else requests.last()))
 }
 
 spec fn gives_count(text: Text) -> Bool {
-  request_in(text) is not none and count_in(words_of(text)) is not none
+  asks_for_copies(text) and count_in(words_of(text)) is not none
 }
+
+pub fn asks_for_copies(text: Str) -> Bool { request_in(text) is not none }
 
 // How many copies a sentence asks for, or none if it isn't an instruction to pass the letter on.
 pub fn request_in(text: Str) -> Int? {

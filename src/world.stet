@@ -228,7 +228,7 @@ fn World.pass_on(edit self, envelope: Envelope, reader: Reader, copies: Int) {
     and seen.copy_id == envelope.copy_id
     and seen.verdict is :passes(_, _)
   proved require any sentence in sentences_in(@archive.copies, envelope.copy_id) {
-    reading.request_in(sentence.text()) is not none
+    reading.asks_for_copies(sentence.text())
   }
 
   claim if copies <= reader.person.friends.size {

@@ -16,7 +16,7 @@ spec fn is_trimmed_in_order(
       and at < texts.size
       and if rank >= done {
         trims[at] is :keep
-      } else if reading.request_in(texts[at]) is none {
+      } else if not reading.asks_for_copies(texts[at]) {
         (excess <= 0 or trims[at] is not :keep) and (rank >= reconsidered or trims[at] is :skip)
       }
   }
