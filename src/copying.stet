@@ -5,12 +5,10 @@ import ./luck { Luck }
 import ./quirks
 import ./reading { Reader }
 import ./sentence {
-  Phrase, Sentence, SentenceId, has_distinct_ids, has_id, has_sound_ids, is_older_than, word_count,
-  wording,
+  Phrase, Sentence, SentenceId, has_distinct_ids, has_id, has_sound_ids, is_older_than,
 }
 import ./town { Temper }
-
-part proofs/copying
+import ./trimming { plan_trims, words_in }
 
 pub data Copyist {
   reader: Reader,
@@ -24,8 +22,6 @@ pub data Transcript { sentences: List<Sentence>, motives: Map<SentenceId, Motive
 // The generation tells them from those that earlier copyists added.
 const testimonial_serial = 0
 const postscript_serial = 1
-
-type Trim = keep | shorten | skip
 
 // `generation` is the new copy's.
 pub fn copy_out(
@@ -67,7 +63,6 @@ pub fn copy_out(
   }
 
   var sentences = List<Sentence>(), motives = Map<SentenceId, Motive>()
-  is_too_long = wording(letter).sum(text => word_count(text)) > copyist.reader.person.patience
   trims = plan_trims(copyist.reader, letter, edit rng)
   for at, sentence in letter {
     invariant every written in sentences { has_id(letter[..at], written.id) }
@@ -79,9 +74,9 @@ pub fn copy_out(
 
     match trims[at] {
       :skip => motives[sentence.id] = :skipped
-      :shorten => {
+      :shorten(motive) => {
         sentences.push(Sentence { ..sentence, phrases: sentence.gist() })
-        motives[sentence.id] = if is_too_long { :lost_patience } else { :thought_wordy }
+        motives[sentence.id] = motive
       }
       // Retelling a testimonial would make it tell of luck that nobody had.
       :keep if sentence.kind is :testimonial => sentences.push(sentence)
@@ -151,8 +146,6 @@ spec fn gives_true_reasons(
   }
 }
 
-spec fn words_in(letter: [Sentence]) -> Int { wording(letter).sum(text => word_count(text)) }
-
 spec fn is_own_addition(written: Sentence, copyist: Copyist, generation: Int) -> Bool {
   person = copyist.reader.person
   written.id.generation == generation and match written.kind {
@@ -173,87 +166,4 @@ pub spec fn is_postscript(phrases: [Phrase], temper: Temper) -> Bool {
 fn place_for_testimonial(letter: [Sentence]) -> Size {
   last = letter.find_last_where(sentence => sentence.kind is :promise | :testimonial)
   if last is some(at) { at + 1 } else { letter.size }
-}
-
-// Cuts what's dullest to this reader until the letter fits their patience. Even a patient one
-// sometimes drops a flourish. Nobody skips an instruction, since they're busy obeying it.
-fn plan_trims(reader: Reader, letter: [Sentence], edit rng: Rng) -> List<Trim> {
-  // However it's trimmed, a sentence that asked for copies still does.
-  claim result.size == letter.size
-  claim every at, sentence in letter {
-    if reading.asks_for_copies(sentence.text()) {
-      result[at] is :keep
-        or (result[at] is :shorten and reading.asks_for_copies(short_text(sentence)))
-    }
-  }
-
-  claim every at, sentence in letter {
-    if result[at] is :shorten { short_text(sentence) != sentence.text() }
-  }
-
-  // Nobody skips a sentence while keeping a duller one that asks for nothing.
-  claim every at, sentence in letter {
-    every other_at, other in letter {
-      if result[at] is :skip and is_better_skipped(reader, other.text(), sentence.text()) {
-        result[other_at] is :skip
-      }
-    }
-  }
-
-  texts = letter.map(sentence => sentence.text())
-  interests = texts.map(text => reading.interest(reader, text))
-  var dullest_first = List.filled_by(letter.size, at => at)
-  rng.shuffle(edit dullest_first)
-  dullest_first.sort_by_int(at => interests[at])
-
-  var trims = List.filled(letter.size, Trim.keep)
-  var excess = texts.sum(text => word_count(text)) - reader.person.patience
-  var reconsidered = 0  // How many of the dullest have had a second look.
-  for rank, at in dullest_first {
-    invariant is_trimmed_in_order(dullest_first, trims, texts, rank, reconsidered, excess)
-    invariant skips_only_the_dullest(dullest_first, trims, interests, reconsidered)
-
-    words = word_count(texts[at])
-    short = short_text(letter[at])
-    saving = words - word_count(short)
-    if saving > 0
-        and rng.chance(if excess > 0 { 0.7 } else { 0.03 })
-        and not loses_request(texts[at], short) {
-      trims[at] = :shorten
-      excess -= saving
-    } else if excess > 0 and not reading.asks_for_copies(texts[at]) {
-      // Any duller sentences that were only shortened go first.
-      while excess > 0 and interests[dullest_first[reconsidered]] < interests[at] {
-        invariant is_trimmed_in_order(dullest_first, trims, texts, rank, reconsidered, excess)
-
-        duller = dullest_first[reconsidered]
-        reconsidered += 1
-        if trims[duller] is :shorten and not reading.asks_for_copies(texts[duller]) {
-          trims[duller] = :skip
-          excess -= word_count(short_text(letter[duller]))
-        }
-      }
-
-      if excess > 0 {
-        trims[at] = :skip
-        excess -= words
-      }
-    }
-  }
-
-  trims
-}
-
-spec fn is_better_skipped(reader: Reader, text: Text, than: Text) -> Bool {
-  reading.interest(reader, text) < reading.interest(reader, than)
-    and not reading.asks_for_copies(text)
-}
-
-fn short_text(sentence: Sentence) -> Text {
-  Sentence { ..sentence, phrases: sentence.gist() }.text()
-}
-
-// In the player's own words, the afterthought may be the instruction: "Be quick, and send it on".
-fn loses_request(whole: Str, short: Str) -> Bool {
-  reading.asks_for_copies(whole) and not reading.asks_for_copies(short)
 }
