@@ -2,13 +2,13 @@
 import random { Rng }
 import ./archive { Motive }
 import ./luck { Luck }
-import ./quirks
+import ./quirks { Retelling }
 import ./reading { Reader }
 import ./sentence {
   Phrase, Sentence, SentenceId, has_distinct_ids, has_id, has_sound_ids, is_older_than,
 }
-import ./town { Temper }
-import ./trimming { plan_trims, words_in }
+import ./town { Person, Temper }
+import ./trimming { Trim, plan_trims, words_in }
 
 pub data Copyist {
   reader: Reader,
@@ -62,55 +62,87 @@ pub fn copy_out(
     has_sound_ids(result.sentences, letter, generation)
   }
 
+  var transcript = hand_down(copyist.reader, letter, edit rng)
+  if testimonial(copyist, generation) is some(sworn) {
+    transcript.motives[sworn.id] = :testified
+    transcript.sentences.insert(place_for_testimonial(transcript.sentences), sworn)
+  }
+
+  prove if has_distinct_ids(letter) and is_older_than(letter, generation) {
+    has_distinct_ids(transcript.sentences)
+      and not has_id(transcript.sentences, SentenceId { generation, serial: postscript_serial })
+  }
+
+  if postscript(copyist.reader, letter, generation, edit rng) is some(charm) {
+    transcript.motives[charm.id] = :believed
+    transcript.sentences.push(charm)
+  }
+
+  transcript
+}
+
+// What's left of the letter's own sentences, before the copyist adds any.
+fn hand_down(reader: Reader, letter: [Sentence], edit rng: Rng) -> Transcript {
+  claim every written in result.sentences { is_handed_down(written, letter) }
+  claim gives_true_reasons(result.motives, letter, reader.person.patience)
+  claim every sentence in letter {
+    if reading.asks_for_copies(sentence.text()) { has_id(result.sentences, sentence.id) }
+  }
+
+  claim if has_distinct_ids(letter) { has_distinct_ids(result.sentences) }
+  claim if has_distinct_ids(letter) {
+    every written in result.sentences {
+      every received in letter {
+        if received.id == written.id { written == received or written.text() != received.text() }
+      }
+    }
+  }
+
   var sentences = List<Sentence>(), motives = Map<SentenceId, Motive>()
-  trims = plan_trims(copyist.reader, letter, edit rng)
+  trims = plan_trims(reader, letter, edit rng)
   for at, sentence in letter {
     invariant every written in sentences { has_id(letter[..at], written.id) }
     invariant if has_distinct_ids(letter) { has_distinct_ids(sentences) }
-    invariant gives_true_reasons(motives, letter, copyist.reader.person.patience)
+    invariant gives_true_reasons(motives, letter, reader.person.patience)
     invariant every done in letter[..at] {
       if reading.asks_for_copies(done.text()) { has_id(sentences, done.id) }
     }
 
-    match trims[at] {
-      :skip => motives[sentence.id] = :skipped
-      :shorten(motive) => {
-        sentences.push(Sentence { ..sentence, phrases: sentence.gist() })
+    match change_for(reader.person, sentence, trims[at], edit rng) {
+      none => sentences.push(sentence)
+      some(:struck_out(motive)) => motives[sentence.id] = motive
+      some(:reworded(phrases, motive)) => {
+        sentences.push(Sentence { ..sentence, phrases })
         motives[sentence.id] = motive
-      }
-      // Retelling a testimonial would make it tell of luck that nobody had.
-      :keep if sentence.kind is :testimonial => sentences.push(sentence)
-      :keep => match quirks.retell(copyist.reader.person, sentence, edit rng) {
-        none => sentences.push(sentence)
-        // Even a skeptic leaves in what they're busy obeying.
-        some(:struck_out(_)) if reading.asks_for_copies(sentence.text()) => sentences.push(sentence)
-        some(:struck_out(motive)) => motives[sentence.id] = motive
-        some(:reworded(phrases, motive)) => {
-          sentences.push(Sentence { ..sentence, phrases })
-          motives[sentence.id] = motive
-        }
       }
     }
   }
 
-  if luck.coincidence(copyist.diary, copyist.arrived) is some(stroke) {
-    id = SentenceId { generation, serial: testimonial_serial }
-    phrases = luck.testimony(copyist.reader.person, stroke, copyist.arrived)
-    sentences.insert(place_for_testimonial(sentences), Sentence { id, kind: :testimonial, phrases })
-    motives[id] = :testified
-  }
-
-  prove if has_distinct_ids(letter) and is_older_than(letter, generation) {
-    has_distinct_ids(sentences)
-      and not has_id(sentences, SentenceId { generation, serial: postscript_serial })
-  }
-
-  if postscript(copyist.reader, letter, generation, edit rng) is some(charm) {
-    motives[charm.id] = :believed
-    sentences.push(charm)
-  }
-
   Transcript { sentences, motives }
+}
+
+// A sentence is trimmed or retold, but never both. This is none if it's copied faithfully.
+fn change_for(person: Person, sentence: Sentence, trim: Trim, edit rng: Rng) -> Retelling? {
+  match trim {
+    :skip => :struck_out(:skipped)
+    :shorten(motive) => :reworded(sentence.gist(), motive)
+    // Retelling a testimonial would make it tell of luck that nobody had.
+    :keep if sentence.kind is :testimonial => none
+    :keep => match quirks.retell(person, sentence, edit rng) {
+      // Even a skeptic leaves in what they're busy obeying.
+      some(:struck_out(_)) if reading.asks_for_copies(sentence.text()) => none
+      retelling => retelling
+    }
+  }
+}
+
+fn testimonial(copyist: Copyist, generation: Int) -> Sentence? {
+  stroke = try luck.coincidence(copyist.diary, copyist.arrived)
+  Sentence {
+    id: SentenceId { generation, serial: testimonial_serial },
+    kind: :testimonial,
+    phrases: luck.testimony(copyist.reader.person, stroke, copyist.arrived),
+  }
 }
 
 fn postscript(reader: Reader, letter: [Sentence], generation: Int, edit rng: Rng) -> Sentence? {

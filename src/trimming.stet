@@ -21,20 +21,31 @@ data Spare { at: Size, words_left: Int }
 // Cuts what's dullest to this reader until the letter fits their patience. Even a patient one
 // sometimes drops a flourish.
 pub fn plan_trims(reader: Reader, letter: [Sentence], edit rng: Rng) -> List<Trim> {
-  // However it's trimmed, a sentence that asked for copies still does.
   claim result.size == letter.size
+
+  // However it's trimmed, a sentence that asked for copies still does.
   claim every at, sentence in letter {
-    if asks_for_copies(sentence.text()) {
-      result[at] is :keep or (result[at] is :shorten(_) and asks_for_copies(short_text(sentence)))
+    if result[at] is :skip { not asks_for_copies(sentence.text()) }
+  }
+
+  claim every at, sentence in letter {
+    if result[at] is :shorten(_) and asks_for_copies(sentence.text()) {
+      asks_for_copies(short_text(sentence))
     }
   }
 
   // Shortening shows on the page, and the reason for it is true.
   claim every at, sentence in letter {
-    if result[at] is :shorten(motive) {
-      short_text(sentence) != sentence.text()
-        and motive
-          == if words_in(letter) > reader.person.patience { :lost_patience } else { :thought_wordy }
+    if result[at] is :shorten(_) { short_text(sentence) != sentence.text() }
+  }
+
+  claim every trim in result {
+    if trim is :shorten(motive) {
+      if words_in(letter) > reader.person.patience {
+        motive is :lost_patience
+      } else {
+        motive is :thought_wordy
+      }
     }
   }
 
