@@ -4,6 +4,7 @@ import ./archive { Motive }
 import ./luck { Luck }
 import ./quirks { Retelling }
 import ./reading { Reader }
+import ./requests { asks_for_copies }
 import ./sentence {
   Phrase, Sentence, SentenceId, has_distinct_ids, has_id, has_sound_ids, is_older_than,
 }
@@ -55,7 +56,7 @@ pub fn copy_out(
 
   // Nobody leaves out a sentence that asks for copies, for any reason.
   claim every sentence in letter {
-    if reading.asks_for_copies(sentence.text()) { has_id(result.sentences, sentence.id) }
+    if asks_for_copies(sentence.text()) { has_id(result.sentences, sentence.id) }
   }
 
   claim if has_distinct_ids(letter) and is_older_than(letter, generation) {
@@ -86,7 +87,7 @@ fn hand_down(reader: Reader, letter: [Sentence], edit rng: Rng) -> Transcript {
   claim every written in result.sentences { is_handed_down(written, letter) }
   claim gives_true_reasons(result.motives, letter, reader.person.patience)
   claim every sentence in letter {
-    if reading.asks_for_copies(sentence.text()) { has_id(result.sentences, sentence.id) }
+    if asks_for_copies(sentence.text()) { has_id(result.sentences, sentence.id) }
   }
 
   claim if has_distinct_ids(letter) { has_distinct_ids(result.sentences) }
@@ -105,7 +106,7 @@ fn hand_down(reader: Reader, letter: [Sentence], edit rng: Rng) -> Transcript {
     invariant if has_distinct_ids(letter) { has_distinct_ids(sentences) }
     invariant gives_true_reasons(motives, letter, reader.person.patience)
     invariant every done in letter[..at] {
-      if reading.asks_for_copies(done.text()) { has_id(sentences, done.id) }
+      if asks_for_copies(done.text()) { has_id(sentences, done.id) }
     }
 
     match change_for(reader.person, sentence, trims[at], edit rng) {
@@ -130,7 +131,7 @@ fn change_for(person: Person, sentence: Sentence, trim: Trim, edit rng: Rng) -> 
     :keep if sentence.kind is :testimonial => none
     :keep => match quirks.retell(person, sentence, edit rng) {
       // Even a skeptic leaves in what they're busy obeying.
-      some(:struck_out(_)) if reading.asks_for_copies(sentence.text()) => none
+      some(:struck_out(_)) if asks_for_copies(sentence.text()) => none
       retelling => retelling
     }
   }

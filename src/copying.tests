@@ -39,7 +39,7 @@ test "nobody skips a sentence as dull, and keeps a duller one that asks for noth
     transcript = copied(letter, seed, patience, temper)
     for skipped in letter.filter(sentence => transcript.motives.get(sentence.id) == :skipped) {
       for kept in letter.filter(sentence => transcript.survivors().has(sentence.id.serial)) {
-        expect reading.asks_for_copies(kept.text())
+        expect asks_for_copies(kept.text())
           or reading.interest(reader, kept.text()) >= reading.interest(reader, skipped.text())
       }
     }

@@ -1,4 +1,4 @@
-import ./reading
+import ./requests
 
 fn joined(phrases: [Phrase]) -> Text { phrases.map(phrase => phrase.text()).join("") }
 
@@ -7,12 +7,12 @@ expect Set.of(catalog.map(entry => entry.code)).size == catalog.size
 
 test "only instructions ask for copies, and only testimonials tell of luck" {
   entry = each(catalog)
-  expect reading.asks_for_copies(joined(entry.phrases)) == (entry.kind is :instruction)
+  expect requests.asks_for_copies(joined(entry.phrases)) == (entry.kind is :instruction)
   expect entry.phrases.has(:detail(:luck, "")) == (entry.kind is :testimonial)
 }
 
 test "each instruction asks for the number that it suggests" {
-  expect catalog.filter_map(entry => reading.request_in(joined(entry.phrases))) == [5, 7, 4]
+  expect catalog.filter_map(entry => requests.request_in(joined(entry.phrases))) == [5, 7, 4]
 }
 
 test "own words have their amounts and afterthought picked out" {

@@ -1,6 +1,7 @@
 // The invented town: who lives there, what they're like and whom they write to. It never changes.
 import random { Rng }
 import unicode
+import ./words { word_list }
 
 pub table Hope | wish: Str {
   money        | "money"
@@ -54,16 +55,16 @@ pub fn Town.everyone(self) -> List<PersonId> {
 }
 
 pub fn Town.invent(edit rng: Rng) -> Town {
-  name = pick(edit rng, list(name_starts)) + pick(edit rng, list(name_ends))
-  var names = list(first_names)
+  name = pick(edit rng, name_starts) + pick(edit rng, name_ends)
+  var names = first_names
   rng.shuffle(edit names)
 
   var town = Town { name, people: [] }
   for first_name in names {
     town.people.push(Person {
       first_name,
-      surname: pick(edit rng, list(surnames)),
-      trade: pick(edit rng, list(trades)),
+      surname: pick(edit rng, surnames),
+      trade: pick(edit rng, trades),
       hope: pick(edit rng, Hope.all),
       temper: pick(edit rng, Temper.all),
       patience: 10 * rng.between(5, 15),
@@ -92,26 +93,26 @@ pub fn pick<T: Copy>(edit rng: Rng, choices: [T]) -> T {
   rng.choice(choices) else panic("there's always something to pick from")
 }
 
-fn list(words: Str) -> List<Text> { words.words().map(word => "{word}") }
+const name_starts =
+  word_list("Nettle Marrow Tallow Pickle Mumble Cinder Thimble Gander Puddle Wither Bramble")
 
-const name_starts = "Nettle Marrow Tallow Pickle Mumble Cinder Thimble Gander Puddle Wither Bramble"
-const name_ends = "wick combe ford thorpe marsh bury fold haven"
+const name_ends = word_list("wick combe ford thorpe marsh bury fold haven")
 
 // There's one person for each of these, so a first name is enough to ask for someone.
-const first_names = """
+const first_names = word_list("""
   Ada Agnes Alfie Amos Barnaby Beatrix Bertha Bram Cecily Clem Cora Cyrus Delia Dinah Dorcas Edith
   Edwin Effie Enoch Ezra Felix Flora Gideon Greta Hattie Hester Horace Hugo Ida Ines Ivo Jasper
   Jemima Jonas Keziah Lemuel Lottie Mabel Maud Milo Minna Nell Noah Olive Orrin Oswald Percy Phoebe
   Quentin Rhoda Rufus Sadie Silas Tabitha Thea Tobias Una Ursula Vera Virgil Wilf Winnie Yorick Zelda
-  """
+  """)
 
-const surnames = """
+const surnames = word_list("""
   Applegarth Blunt Cobbold Crake Dimmock Eddowes Fenn Gedge Hobday Inchbald Jessop Kettle Larkin
   Mudge Noakes Oddie Pargeter Quill Rudd Sallow Tibbs Umpleby Varley Whelk Yaxley
-  """
+  """)
 
-const trades = """
+const trades = word_list("""
   baker beekeeper bell-ringer brewer carter chandler clockmaker cobbler cooper draper eel-catcher
   farrier fishmonger glazier gravedigger hatter innkeeper lamplighter miller mole-catcher nurse
   organist piano-tuner printer shepherd tailor teacher thatcher weaver wheelwright
-  """
+  """)

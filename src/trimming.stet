@@ -1,7 +1,8 @@
 // Which sentences a copyist shortens or skips, and why.
 import random { Rng }
 import ./archive { Motive }
-import ./reading { Reader, asks_for_copies }
+import ./reading { Reader }
+import ./requests { asks_for_copies }
 import ./sentence { Sentence, word_count, wording }
 
 part proofs/trimming
@@ -127,7 +128,7 @@ fn short_text(sentence: Sentence) -> Text {
 
 spec fn is_better_skipped(reader: Reader, text: Text, than: Text) -> Bool {
   reading.interest(reader, text) < reading.interest(reader, than)
-    and not reading.asks_for_copies(text)
+    and not requests.asks_for_copies(text)
 }
 
 pub spec fn words_in(letter: [Sentence]) -> Int { wording(letter).sum(text => word_count(text)) }

@@ -7,6 +7,7 @@ import ./copying { Copyist }
 import ./desk { is_honest_draft }
 import ./luck { Luck }
 import ./reading { Reader, Verdict }
+import ./requests { asks_for_copies }
 import ./sentence { Sentence, has_sound_ids, wording }
 import ./town { Person, PersonId, Town }
 
@@ -228,7 +229,7 @@ fn World.pass_on(edit self, envelope: Envelope, reader: Reader, copies: Int) {
     and seen.copy_id == envelope.copy_id
     and seen.verdict is :passes(_, _)
   proved require any sentence in sentences_in(@archive.copies, envelope.copy_id) {
-    reading.asks_for_copies(sentence.text())
+    asks_for_copies(sentence.text())
   }
 
   claim if copies <= reader.person.friends.size {

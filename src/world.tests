@@ -49,7 +49,7 @@ fn is_explained_by(change: Change, motive: Motive, temper: Temper) -> Bool {
   match (change, motive) {
     (:added(sentence), :testified) => sentence.kind is :testimonial
     (:added(sentence), :believed) => sentence.text().starts_with("P.S. ")
-    (:dropped(sentence), :skipped) => not reading.asks_for_copies(sentence.text())
+    (:dropped(sentence), :skipped) => not asks_for_copies(sentence.text())
     (:dropped(sentence), :doubted) => temper is :skeptical and sentence.kind is :origin | :charm
     (:reworded(before, after), :lost_patience | :thought_wordy) => after.phrases == before.gist()
     (:reworded(before, after), _) => before.phrases.size == after.phrases.size and {
