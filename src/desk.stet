@@ -1,5 +1,4 @@
 // The player's writing desk: the draft, and the sentence whose blanks are being filled in.
-import unicode
 import ./archive { Archive, CopyId, Letter, generation_after, sentences_in }
 import ./changes { Change }
 import ./copying
@@ -9,9 +8,9 @@ import ./page { Page }
 import ./refusal { Refusal }
 import ./replacement { Replacement }
 import ./sentence {
-  Kind, Phrase, Sentence, SentenceId, Topic, has_distinct_ids, has_id, is_combining_mark,
-  is_older_than, wording,
+  Kind, Phrase, Sentence, SentenceId, Topic, has_distinct_ids, has_id, is_older_than, wording,
 }
+import ./words { ends_in_letter, last_word }
 
 part desk_rules
 
@@ -230,10 +229,8 @@ fn filled(blank: Phrase, typed: Str, diary: [Luck]) -> Phrase {
 // A full stop after a letter is the end of the answer, unless its word has others, as "D.C." does.
 fn without_full_stop(typed: Str) -> Str {
   rest = typed.strip_suffix(".") else return typed
-  (_, word) = unicode.split_suffix_where(rest, char => char != ' ')
-  (unmarked, _) = unicode.split_suffix_where(word, is_combining_mark)
-  follows_letter = unmarked.chars.last() is some(char) and unicode.is_letter(char)
-  if follows_letter and not word.has('.') { rest } else { typed }
+  word = last_word(rest)
+  if ends_in_letter(word) and not word.has('.') { rest } else { typed }
 }
 
 fn is_blank(phrase: Phrase) -> Bool { forms.blank_name(phrase) is not none }

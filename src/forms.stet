@@ -1,5 +1,6 @@
 // The sentences that the player assembles a letter from. Each blank comes with a suggestion.
 import ./sentence { Kind, Phrase, Positive, Unit, capitalized }
+import ./words { runs_on }
 
 pub data Form { code: Text, kind: Kind, phrases: List<Phrase> }
 
@@ -171,7 +172,7 @@ fn leading_amount(text: Str) -> Phrase? {
   for unit in Unit.all {
     amount = Phrase.amount(unit, number)
     rest = text.strip_prefix(amount.text()) else continue
-    if rest.is_empty() or not rest[0].is_letter() { return amount }
+    if not runs_on(rest) { return amount }
   }
 
   none

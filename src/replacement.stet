@@ -1,7 +1,8 @@
 // Puts one word in place of another, and keeps the phrases that copyists work on.
 import unicode
 import ./forms
-import ./sentence { Phrase, is_combining_mark }
+import ./sentence { Phrase }
+import ./words { split_word, starts_word }
 
 pub data Replacement { old_word: Text, new_word: Text }
 
@@ -15,17 +16,6 @@ pub fn parse(typed: Str) -> Replacement? {
 
 fn is_all_letters(text: Str) -> Bool {
   split_word(text).1.is_empty() and not text.chars.any(unicode.is_digit)
-}
-
-fn starts_word(char: Char) -> Bool { unicode.is_letter(char) or unicode.is_digit(char) }
-
-// Splits off the word that the text begins with: its letters, their marks and its digits.
-fn split_word(text: Str) -> (Str, Str) {
-  var is_in_letter = false
-  unicode.split_prefix_where(text, char => {
-    is_in_letter = unicode.is_letter(char) or (is_in_letter and is_combining_mark(char))
-    is_in_letter or unicode.is_digit(char)
-  })
 }
 
 pub fn Replacement.in_text(self, text: Str) -> Text {

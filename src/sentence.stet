@@ -78,11 +78,6 @@ pub fn wording(letter: [Sentence]) -> List<Text> {
 
 pub fn word_count(text: Str) -> Int { text.words().count() }
 
-// An accent, a vowel sign or the like, which belongs to the letter before it.
-pub fn is_combining_mark(char: Char) -> Bool {
-  unicode.category(char) is :nonspacing_mark | :spacing_mark | :enclosing_mark
-}
-
 pub fn capitalized(text: Str) -> Text {
   var written = ""
   for char in text.chars {
