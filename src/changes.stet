@@ -1,6 +1,6 @@
 // The differences between a copy and its parent. They're worked out from the two letters, and not
 // reported by the copyist, so no edit can go unrecorded.
-import ./sentence { Sentence, SentenceId, has_distinct_ids, has_id }
+import ./sentence { Sentence, SentenceId, contains_id, find_by_id, has_distinct_ids, has_id }
 
 part proofs/changes
 
@@ -41,7 +41,7 @@ pub fn between(parent: [Sentence], child: [Sentence]) -> List<Change> {
 
   var changes = child.filter_map(sentence => change_to(sentence, parent))
   for sentence in parent {
-    if not child.any(other => other.id == sentence.id) { changes.push(:dropped(sentence)) }
+    if not contains_id(child, sentence.id) { changes.push(:dropped(sentence)) }
   }
 
   proof same_ids_same_letter(parent, child)
@@ -61,21 +61,17 @@ pub fn differ_in_order(letter: [Sentence], other: [Sentence]) -> Bool {
 
 fn change_to(sentence: Sentence, parent: [Sentence]) -> Change? {
   if parent.has(sentence) { return none }
-  before = parent.first_where(other => other.id == sentence.id) else return :added(sentence)
+  before = find_by_id(parent, sentence.id) else return :added(sentence)
   :reworded(before, sentence)
 }
 
 // The sentences that both letters have, in the first one's order.
 fn shared_ids(letter: [Sentence], other: [Sentence]) -> List<SentenceId> {
   claim result == shared(ids_of(letter), ids_of(other)) by {
-    filter_same(
-      ids_of(letter),
-      id => other.any(sentence => sentence.id == id),
-      id => ids_of(other).has(id),
-    )
+    filter_same(ids_of(letter), id => contains_id(other, id), id => ids_of(other).has(id))
   }
 
-  letter.map(sentence => sentence.id).filter(id => other.any(sentence => sentence.id == id))
+  letter.map(sentence => sentence.id).filter(id => contains_id(other, id))
 }
 
 pub spec fn ids_of(letter: [Sentence]) -> List<SentenceId> { letter.map(sentence => sentence.id) }

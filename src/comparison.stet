@@ -1,7 +1,7 @@
 // How two related copies differ, and who made them differ.
 import ./archive { Archive, CopyId, Credit, Hand, Letter, descends_from, sentences_in }
 import ./changes { has_swapped_pair, ids_of }
-import ./sentence { Sentence, SentenceId, has_distinct_ids, has_id }
+import ./sentence { Sentence, SentenceId, contains_id, find_by_id, has_distinct_ids, has_id }
 
 part comparison_rules, proofs/comparison
 
@@ -121,7 +121,7 @@ fn branch(archive: Archive, ancestor: CopyId, id: CopyId) -> Branch {
   }
 }
 
-fn Branch.inherits(self, id: SentenceId) -> Bool { @inherited.any(sentence => sentence.id == id) }
+fn Branch.inherits(self, id: SentenceId) -> Bool { contains_id(@inherited, id) }
 
 fn Branch.handed_down(self) -> List<Sentence> {
   claim result == @sentences.filter(sentence => has_id(@inherited, sentence.id))
@@ -138,8 +138,7 @@ fn Branch.side(self, sentence: Sentence) -> Side {
 // For one of the other branch's.
 fn Branch.counterpart(self, id: SentenceId) -> Side {
   if not @inherits(id) { return Side { fate: :not_in_branch, hands: [] } }
-  partner = @sentences.first_where(sentence => sentence.id == id)
-    else return Side { fate: :lost, hands: @hands(id) }
+  partner = find_by_id(@sentences, id) else return Side { fate: :lost, hands: @hands(id) }
   @side(partner)
 }
 

@@ -8,7 +8,8 @@ import ./page { Page }
 import ./refusal { Refusal }
 import ./replacement { Replacement }
 import ./sentence {
-  Kind, Phrase, Sentence, SentenceId, Topic, has_distinct_ids, has_id, is_older_than, wording,
+  Kind, Phrase, Sentence, SentenceId, Topic, contains_id, find_by_id, has_distinct_ids, has_id,
+  is_older_than, wording,
 }
 import ./words { ends_in_letter, last_word }
 
@@ -145,7 +146,7 @@ pub fn Desk.replace_word(edit self, wanted: Replacement) -> Int {
 // is the place that the player filled in, until it's sent.
 fn Desk.phrases_after(self, wanted: Replacement, sentence: Sentence) -> List<Phrase> {
   if sentence.kind is not :testimonial { return wanted.in_phrases(sentence.phrases) }
-  if @inherited.any(other => other.id == sentence.id) { return sentence.phrases }
+  if contains_id(@inherited, sentence.id) { return sentence.phrases }
   sentence.phrases.map(phrase => match phrase {
     :detail(:place, place) => :detail(:place, wanted.in_text(place))
     else => phrase
@@ -261,7 +262,8 @@ fn Desk.finish(edit self, take sentence: Sentence, replaces: Size?) {
   }
 
   // Retyping the parent's own words isn't a change, though they may fall into different phrases.
-  same =
-    @inherited.first_where(other => other.id == sentence.id and other.text() == sentence.text())
-  @draft[at] = if same is some(inherited) { inherited } else { sentence }
+  @draft[at] = match find_by_id(@inherited, sentence.id) {
+    some(inherited) if inherited.text() == sentence.text() => inherited
+    else => sentence
+  }
 }

@@ -13,7 +13,7 @@ import ./notebook { Notebook }
 import ./page { Page, listed }
 import ./refusal { Refusal }
 import ./replacement
-import ./sentence { Kind, word_count, wording }
+import ./sentence { Kind, contains_id, word_count, wording }
 import ./town { PersonId }
 import ./world { World }
 

@@ -116,7 +116,7 @@ fn Game.show_copy(edit self, id: CopyId, edit page: Page) {
   as_sent = @world.archive.sentences_of(@world.archive.source(id).0)
   returned = @world.archive.sentences_of(id)
   for at, line in returned {
-    is_yours = as_sent.any(other => other.id == line.id)
+    is_yours = contains_id(as_sent, line.id)
     page.numbered(
       at,
       line.text(),
@@ -124,7 +124,7 @@ fn Game.show_copy(edit self, id: CopyId, edit page: Page) {
     )
   }
 
-  lost = as_sent.count(line => not returned.any(other => other.id == line.id))
+  lost = as_sent.count(line => not contains_id(returned, line.id))
   page.gap()
   page.say(
     "(~ reworded, + new, {lost.with_noun("sentence")} lost.) Try `who 1`, `history` or `revise`."

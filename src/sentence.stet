@@ -69,6 +69,17 @@ pub fn Sentence.text(self) -> Text {
 // What the sentence says, without its asides.
 pub fn Sentence.gist(self) -> List<Phrase> { @phrases.filter(phrase => phrase is not :aside(_)) }
 
+pub fn find_by_id(letter: [Sentence], id: SentenceId) -> read Sentence? {
+  letter.first_where(sentence => sentence.id == id)
+}
+
+// The code's own test. Claims use `has_id`, so that a slip here can't change them too.
+pub fn contains_id(letter: [Sentence], id: SentenceId) -> Bool {
+  claim result == has_id(letter, id)
+
+  letter.any(sentence => sentence.id == id)
+}
+
 // All that a reader sees of a letter.
 pub fn wording(letter: [Sentence]) -> List<Text> {
   claim result.size == letter.size and every at, text in result { text == letter[at].text() }
