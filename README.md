@@ -1,15 +1,39 @@
 # The Chain Letter Returns
 
-Write a chain letter for an invented town, and meet its descendants. The townspeople drop it or
-copy it, skipping what bores them, mending it to fit their beliefs and adding their own lucky
-coincidences. When a distant copy lands in your mailbox, you can ask who changed any sentence, revise
-it and send it out again. There are 13 kinds of change to collect in your notebook.
+This is a terminal game for people who enjoy folklore. You write a chain letter for an invented town,
+and then meet its descendants. The townspeople drop it or copy it, skipping what bores them, mending
+it to fit their beliefs and adding their own lucky coincidences. When a distant copy lands in your
+mailbox, you can ask who changed any sentence, revise it and send it out again. There are 13 kinds of
+change to find for your notebook.
 
     stet build
     tmp/main --seed 7
 
-Leave out `--seed` for a new town. Type `sample`, `send`, `wait` and `read`, one to a line:
+The same seed and lines always give the same game. Leave out `--seed` for a new town.
 
+## Play a letter
+The examples on this page are one game, with seed 7. Type each line that follows a `>`, without the
+`>`. Three dots stand for output that isn't shown.
+
+**Write it and send it.** `sample` gives you a ready-made draft, and `send` posts it to eight people.
+`wait` passes the days until there's news, and tells you what each of them made of it.
+
+    > sample
+    Your letter, in 83 words:
+       1. This letter was begun by Captain Alvarez in Venezuela.
+    ...
+    > send
+    ...
+    > wait
+    Day 2   Quentin Tibbs sent 7 copies: somebody swore that it worked.
+    Day 5   Ursula Hobday dropped it: they balked at so many copies.
+    ...
+    Day 10  An envelope lands in your mailbox. Type `read 1`.
+
+**Read what comes back.** A `~` marks a reworded sentence, and a `+` a new one. `who` tells you who
+changed one sentence, and `history` lists every change, including the sentences that were lost.
+
+    > read 1
     Day 10, from Clem Quill: your letter 1, after 4 copyists.
 
     ~  1. A purse of gold will be yours within 4 days.
@@ -20,44 +44,95 @@ Leave out `--seed` for a new town. Type `sample`, `send`, `wait` and `read`, one
     ~  4. General Walsh broke the chain and lost everything.
     ~  5. Pass this letter to 11 friends who look as if they need luck.
     +  6. P.S. The whole town is talking of it.
+    ...
+    > who 4
+    ...
+    Day 5   Enoch Larkin ran out of patience, and shortened it.
+            - General Walsh, who thought it all a joke, broke the chain and lost
+              everything.
+            + General Walsh broke the chain and lost everything.
 
-Then `who 4` tells you that Enoch Larkin ran out of patience, and shortened it. That's said only if
-the copy that reached him had more words than his patience. Otherwise he "thought it wordy".
+**Do some fieldwork.** `collect` borrows a townsperson's copy, which is called a variant. `family`
+shows how your copies are related, and `compare` shows who made two of them differ.
+
+    > collect Quentin
+    Quentin Tibbs lends you variant 1.
+    ...
+    > family
+    Letter 1, day 1: 27 descendants.
+      Day 2, Quentin Tibbs (variant 1): 17 descendants.
+        Day 10, Clem Quill (envelope 1): 0 descendants.
+    > compare variant 1 with letter 1
+    Last common ancestor: letter 1.
+    Sentences alike: 5.
+
+    A: Pass this letter to 9 friends who look as if they need luck. [Quentin
+       Tibbs]
+    B: Pass this letter to 7 friends who look as if they need luck.
+
+**Revise it and send it again.** `revise` makes a copy your draft, and the revision keeps its history.
+
+    > revise 1
+    ...
+    > edit 5 Pass this letter to 5 friends
+    ...
+    > replace gold with silver
+    Reworded 1 sentence.
+    Your letter, in 71 words:
+       1. A purse of silver will be yours within 4 days.
+    ...
+    > send
+    After dark, you post letter 2 to Jonas, Keziah, Percy, Yorick, Delia, Ines,
+    Alfie and Edith. Now `wait`.
+
+**Then write your own.** `new` gives you a blank page, and `forms` lists the promises, warnings and
+other sentences to build with. `add p1` adds one and asks you to fill in its blanks, where an empty
+line takes the suggestion. You can also give a kind of sentence and your own words.
 
 | To | Type |
 |-|-|
-| Write | `sample`, `new`, `forms`, `add p1`, `add warning Beware of geese`, `edit 1`, `cut 2`, `move 3 1`, `draft` |
-| Change a word throughout | `replace gold with love` |
-| Go back to a draft, or a letter that you sent | `back`, `revise letter 1` |
+| Write | `sample`, `new`, `forms`, `add p1`, `add warning Beware of geese`, `draft` |
+| Change your draft | `edit 1`, `cut 2`, `move 3 1`, `replace gold with love` |
+| Take up another | `revise`, `revise variant 1`, `revise letter 1`, `back` |
 | Post | `send`, `send Ada, Hugo`, `wait`, `wait 10` |
-| Study what comes back | `mailbox`, `read`, `who 1`, `history`, `notebook`, `revise` |
-| Do fieldwork | `collect Quentin`, `read variant 1`, `revise variant 1`, `family`, `compare 1 with variant 2` |
+| Study what comes back | `mailbox`, `read`, `who 1`, `history`, `notebook` |
+| Do fieldwork | `collect Quentin`, `read variant 1`, `family`, `compare 1 with variant 1` |
 | Ask around | `news`, `town`, `visit Ada` |
 | Get help, or stop | `help`, `quit` |
 
-`new`, `sample` and `revise` put your draft aside, in place of any that was there. `back` takes it
-up again, and puts aside the one that you had. A blank page is never put aside. `revise letter 1`
-makes your letter 1, as you sent it, your draft, and the revision keeps that letter's history.
-
-A draft is untouched if it reads just as `sample`, `revise` or `send` left it. An untouched draft
-never takes the place of one aside that isn't: it's let go, without a message. `back` still swaps.
-
+## How the town treats a letter
 Readers notice particular words, including yours: of money, love, health, home and harvest, of
-saints and curses, and their friends' first names. Put the best part first, and don't ask for too
-many copies. A letter that spreads too well can tire the whole town at once, and burn out.
+saints and curses, and their friends' first names. Put the best part first, and ask for copies, but
+not too many. Whoever copies a letter copies no other for 21 days, so one that spreads too well can
+tire the whole town at once, and burn out.
 
-Copyists shorten a sentence by dropping its flourishes, which the forms come with. In a sentence
-that you type, the part from ", and", ", but", ", for", ", as", ", which" or ", though" is a
-flourish only if that's the sentence's only comma. The rule has a limit: "Break the chain, and you
-will be ruined" can still lose its point.
+An envelope takes 1 or 2 days to reach a townsperson, who decides on it up to 6 days later. A copy
+can come back to you after four copyists or more, and one letter's returns are at least 12 days apart.
+
+Copyists skip dull sentences, and shorten others by dropping their flourishes. One who shortens "ran
+out of patience" if the copy that reached them had more words than their patience, and otherwise
+"thought it wordy". They never move a sentence, leave out one that asks for copies, or shorten it so
+that it no longer asks.
+
+Letters bring no luck. But a copyist whose luck came up to 7 days before the letter, or since, adds
+a testimonial about it. Your own testimonials are picked from luck that you've had.
+
+## The rules in detail
+
+### Drafts
+`new`, `sample` and `revise` put your draft aside, in place of any that was there, and `back` swaps
+the two. No other command changes what's aside, and a blank page is never put there. A draft is
+untouched if it reads just as `sample`, `revise` or `send` left it. Except by `back`, an untouched
+draft never takes the place of one that isn't. It's let go, without a message.
+
+### Your own words
+The forms come with their flourishes. In a sentence that you type, the part from ", and", ", but",
+", for", ", as", ", which" or ", though" is a flourish only if that's the sentence's only comma.
 
 An answer to a blank loses its final full stop if that follows a letter, unless the word has
-another, as "D.C." does. The limit is that "Jr." loses its stop too.
+another, as "D.C." does.
 
-A testimonial is about luck that its writer had, and that goes for you too: you pick from your own.
-Boasts that you type elsewhere, in another blank or a sentence of your own, aren't checked.
-
-## Replacing a word
+### Replacing a word
 `replace OLD with NEW` rewords every sentence of your draft that has the word OLD, and says how many
 now read differently. `who`, `history` and `compare` show it as your own rewording.
 
@@ -71,7 +146,7 @@ now read differently. `who`, `history` and `compare` show it as your own rewordi
 - Testimonials are passed over, since a new word could tell of luck that nobody had. Only the place
   that you filled in, in one that you haven't sent yet, can change.
 
-## Fieldwork
+### Fieldwork
 A copy is named `envelope N` (or just N), `variant N` or `letter N`. `revise` and `compare` take all
 three, and `read` the first two. `read` alone opens the latest envelope.
 
@@ -79,22 +154,13 @@ three, and `read` the first two. `read` alone opens the latest envelope.
 collect one a day, if you don't have it already, and it takes no time. `who`, `history`, `revise`
 and the notebook treat a variant as they do mail, but it's never in your mailbox.
 
-`family` prints a tree for each of your letters. A revision heads a tree of its own.
-
-    Letter 1, day 1: 61 descendants.
-      Day 2, Quentin Tibbs: 42 descendants.
-        Day 10, Clem Quill (envelope 1): 1 descendant.
-        Day 26, Cecily Cobbold (envelope 2): 0 descendants.
-
-There's a row for each envelope, read or not, each variant, and each copy that's the last common
-ancestor of two of those. Descendants are all the townspeople's copies of it, at any remove, seen or
-not, except through a later letter of yours.
+`family` prints a tree for each of your letters, and a revision heads a tree of its own. There's a
+row for each envelope, read or not, each variant, and each copy that's the last common ancestor of
+two of those. Descendants are all the townspeople's copies of it, at any remove, seen or not, except
+through a later letter of yours.
 
 `compare A with B` names the last common ancestor of two copies, even through your revisions, counts
-the sentences that are alike and shows all the others:
-
-    A: Lost. [Enoch Larkin]
-    B: These words have been round the world 9 times. [Cecily Cobbold]
+the sentences that are alike and shows all the others.
 
 Two sentences are paired only if both were handed down from one sentence of that ancestor, so a
 postscript that two people added is two sentences. A side without the sentence says "Lost." if the
@@ -102,7 +168,7 @@ ancestor had it, and otherwise "Not in this branch." The brackets name whoever a
 dropped it on that side since the ancestor, oldest first, once for each change. If the pairs stand
 in different orders, it ends with "You changed their order."
 
-## How readers count copies
+### How readers count copies
 Readers can't understand all English. This rule is the limit of what they make of an instruction.
 
 - A sentence's clauses are divided by any of these marks: `. , ; : ! ? … —`
@@ -128,144 +194,70 @@ So "Send this to 5 of your friends" asks for 5, and "Make 7 handwritten copies" 
 within 6 days to your friends" has no count. "Don't delay, send 5 copies" asks for 5, and "Pass this
 on; never send it to 7 people" has no count. "Do not copy, send or share this" does ask.
 
-The rule has these limits:
+## Limits
+**Readers and copyists**
 - A sentence whose count is 0 doesn't ask, and overrules nothing.
 - "Copy" is counted even as a verb, so "One man forgot to copy this" asks for 1.
 - "1,000" is two numbers, and so is "twenty-five".
+- Readers end a word at a combining mark, so a "curé" whose accent is a character of its own sways
+  them as "cure" would.
+- A copyist may change an instruction's count, or write over an instruction that's inside a blank.
+- "Break the chain, and you will be ruined" has a flourish, so it can lose its point.
+- `wait` doesn't say which letter a reader judged.
 
-## Other limits
+**Writing**
+- Only a testimonial's luck is checked. You can still boast in its other blanks, or in any other
+  kind of sentence.
 - `replace` loses the capital after an opening quote or bracket, can miss a Turkish word such as
   "Işık", and passes over testimonials without saying so.
 - A changed number can give "3 days's walk".
 - Only some closing marks and quotes are known, so „Gold kommt!“ gets a full stop too.
-- `wait` doesn't say which letter a reader judged.
-- Readers end a word at a combining mark, so a "curé" whose accent is a character of its own sways
-  them as "cure" would.
+- An answer that ends in "Jr." loses that full stop.
 
 ## What's proved
-These hold in every town, whatever you type, unless the game has crashed. That it doesn't crash is
-only tested.
+These hold in every town, whatever you type, unless the game has crashed. They are about what the
+game works out, and not how it prints that.
 
-**Credit**
-- Whoever makes a copy is credited with every sentence that they added, reworded or dropped, and
-  with a new order if two sentences changed places. Nobody is credited with anything else.
-- A sentence that a townsperson rewords always reads differently afterward.
-- A copyist gives "ran out of patience" as their motive only if the copy that reached them had more
-  words than their patience, and "thought it wordy" only if it didn't.
-- A townsperson who is named on a copy read its parent that day, and chose to pass it on.
-- Each sentence has a history of its own. A new one never takes over that of one that was lost.
-- A copy never changes once it's posted. `send` files your draft, as it stands, as a new copy.
-
-**Testimonials**
-- A sentence that's handed down keeps its kind, so a promise never becomes a testimonial. A
-  testimonial also keeps its words, though it may lose its flourishes.
-- A townsperson adds nothing but a testimonial or one of their temper's postscripts. The testimonial
-  gives their own name and trade, luck from their own diary that they'd had by then, and how long
-  before or after the letter it came. It says nothing else.
-- A copyist whose luck came up to 7 days before the letter, or since, does add one.
-- A new testimonial in a letter that you send is one of the forms, with luck from your own diary.
-  What you type in its other blanks, or in another kind of sentence, isn't checked for boasts.
-- A diary is only added to, and only as a new day begins.
-
-**Readers**
-- Each envelope is read once, on its day, by the person that it was sent to. They judge the plain
-  text of the copy in it, with their own character, friends, luck and last copy.
-- Nobody passes a letter on unless that text asks them to and holds the thing that swayed them.
-- A sentence asks exactly when some clause has an asking word and isn't canceled, unless its count
-  is 0. Whether a clause is canceled depends on its own words alone.
-- Nobody takes their count from a number in a canceled clause.
-- The count is read from a letter's words by the rule above, and the last instruction with a count
-  wins. A reader who passes the letter on chooses to send that many, or 3 if there's no count, but
-  never more than they have friends.
-- A reader weighs that same count against the letter's appeal, and nobody passes on a letter whose
-  count is 100 or more.
-- Nobody makes two copies less than 21 days apart, and nobody is weary for longer than that.
-- No copyist leaves out a sentence that asks for copies, or chooses to shorten it so that it no
-  longer asks. They may still change its count, or write over an instruction that's inside a blank.
-- No copyist chooses to skip a sentence as dull while keeping a duller one that asks for nothing.
-
-**The post**
-- A reader who passes a letter on makes one copy, and posts it exactly as many times as they chose
-  to, to their friends and at most once to you. One who drops it posts nothing.
-- Nobody posts a blank page.
-- An envelope to a townsperson arrives in 1 or 2 days, and is decided on up to 6 days later.
-- Your mail descends from a letter that you sent, through at least four hands since yours.
-- Two returns of one letter are at least 12 days apart. Another letter's returns don't delay them.
-
-**Drafts**
-- An untouched draft never takes the place of one aside that isn't, except as `back` swaps them.
-- Otherwise `new`, `sample`, `revise` and `back` put aside the draft that they replace, unless it's
-  blank. No other command changes what's aside.
-- `back` takes up the draft that's aside, whenever there is one, just as you left it: its sentences,
-  its unsent changes and the letter that it descends from.
-- `revise letter N` gives you your letter N as you sent it, and the revision descends from it.
-- None of these changes anything in the town, or in any posted copy.
-
-**Your own words**
-- Words that you type are found to have a flourish only if they have exactly one comma.
-
-**Replacing a word**
-- `replace` never adds, drops or moves a sentence, and changes nothing in the town.
-- It counts just the sentences that now read differently, and leaves the rest untouched.
-- A sentence that again reads as it did in the copy that you're revising is no longer a change.
-- A testimonial from that copy keeps every word.
-
-**Fieldwork**
-- A variant is the very copy that its lender posted last. It's never one that you already have as an
-  envelope or a variant, and you get at most one a day.
-- Collecting changes nothing in the town, not even its dice, or in your draft. `family` and
-  `compare` change nothing at all.
-- Each tree in `family` begins with its letter. Every row descends from each row that it stands
-  under, and not through another letter of yours.
-- `compare` finds two copies' last common ancestor, whenever they have one. It pairs two sentences
-  only if both were handed down from the same sentence of that ancestor.
-- Each sentence of either copy is in a pair that reads the same, or else is listed as a difference.
-  The count of pairs that are alike is right, and no such pair is listed.
-- Each side of a difference gives that copy's sentence, or rightly says that it's lost or not in
-  this branch. It names everyone who added, reworded or dropped it on that side since the ancestor,
-  and nobody else.
-- A new order is reported exactly when two pairs have changed places.
-
-**Refusals**
-- A refused line changes nothing in the game.
+- **Credit.** Whoever makes a copy is credited with every sentence that they added, reworded or
+  dropped, and with a new order. Nobody is credited with anything else. A posted copy never changes.
+- **Testimonials.** A new testimonial's luck comes from its writer's own diary, and a copyist who has
+  had luck lately does add one. One that's handed down keeps its words, apart from its flourishes.
+- **Readers.** A reader judges the text that reached them, and passes it on only if it asks them to
+  and holds the thing that swayed them. Given a sentence's words and which clauses are canceled, they
+  find the count by the rule above. They post that many, as far as their friends go, and none if it's
+  100 or more.
+- **Copyists.** Nobody leaves out a sentence that asks for copies, or chooses to skip one as dull
+  while keeping a duller one that asks for nothing. Neither "ran out of patience" nor "thought it
+  wordy" is given as a motive where the letter's length calls for the other.
+- **The post.** Nobody posts a blank page. Your mail descends from a letter of yours through at least
+  four copyists. Envelopes, returns and weary copyists keep to the numbers of days above.
+- **Drafts.** Drafts are put aside by the rule above, and `back` gives you one just as you left it.
+  `revise letter N` gives you that letter as you sent it.
+- **Replacing.** `replace` never adds, drops or moves a sentence, or changes a testimonial that has
+  been sent. It counts just the sentences that now read differently.
+- **Fieldwork.** A variant is the very copy that its lender posted last. Each row of `family` descends
+  from those that it stands under. `compare` finds the last common ancestor, leaves out no
+  difference, and names just the people who made each.
+- **Commands.** Only `send` and `wait` change anything in the town. A refused line changes nothing at
+  all, and nor do `family` and `compare`.
 
 ## What's only tested
-- That a line is taken for the right command, and a name for the right person. That a command is
-  refused only when it should be, except for `back` and `revise letter N`, where that's proved.
-- That a sentence's blanks, flourishes and other words are joined into the right text. The proofs
-  about testimonials stop at those parts.
-- Where the flourish in your own words begins, and that the draft gets just that one. Which answers
-  lose their full stop.
-- That `who` and `history` print the right credits, once each and oldest first. Tests compare all
-  that they print with a plain model, in random towns. The other commands' output has examples.
-- That `family` and `compare` print those trees and comparisons, for the copies that you named.
-  Which copies get a row, the order of the rows, and the counts of descendants. That differences and
-  their names come in order, once each. Tests compare all that's printed with plain models, in
-  random towns.
-- That only you ever change the order of sentences.
-- That copyists shorten and skip just what they chose to, and post just what they wrote. The rules
-  that a rewording reads differently, that an instruction is kept, and that the duller sentence goes
-  first, depend on this. That they stop skipping once the letter fits, and how dull a sentence is.
-- That each change is given the motive for that kind of change, which is then filed with the copy
-  and printed. That retyping a sentence as it was isn't counted as a change.
-- That a reader who drops a letter "lost patience before the end" only if it was too long for them.
-- That a sentence is split into the right clauses and words, in order, that the lists of words are
-  those above, what each number is worth, and which words cancel a clause. The proofs about asking
-  and the count take these as given. Tests compare the whole rule with a plain model.
-- That `replace` changes just the words that match, and all of them, and that the draft keeps its
-  blanks and flourishes. Tests compare the draft and the reply with a plain model, for every word of
-  a long draft and for random words of your own. Its refusals, what becomes of a number's blank and
-  the place in your testimonial have examples.
-- That `who` and `history` say the same of a draft after `back` as they did before. That a draft
-  counts as untouched just when it looks the same on the screen.
-- Which words sway a reader, and how much, how much work a count below 100 is, and what their
-  patience and their last copy hide.
-- That only the testimonial forms have a blank for luck, and that `edit` refuses any testimonial.
-- That letters bring no luck, that a copyist's envelopes go to different friends, and that chains
-  do spread and come back.
-- That no line crashes the game. Tests type random lines, and every command with 18 arguments,
-  while writing, answering, studying a return or a variant, and revising a return.
+Tests compare these with plain models, on random towns or words:
+- What `who`, `history`, `family` and `compare` print, including the order, the rows and the counts.
+- How a sentence is split into clauses and words, and which clauses are canceled.
+- That copyists stop skipping once a letter fits, and which words `replace` changes.
+- That a draft is untouched just when it looks the same, and `who` and `history` outlast `back`.
 
-## What's checked at run time
+These are tested by examples or in random games:
+- That no line crashes the game, that it's taken for the right command, person and copy, and that
+  it's refused only when it should be.
+- How a sentence's text is put together, where its flourish begins, and which answers lose a full stop.
+- Which words and numbers readers know, how much each sways them or costs them, what their patience
+  and their last copy hide, and the reason that they give for dropping a letter.
+- That copyists trim just what they chose to, give each change its motive, never move a sentence, and
+  post just what they wrote, to different friends. What's proved of copyists depends on this.
+- That only testimonials have a blank for luck, and that `edit` refuses them.
+- That letters bring no luck, and that chains do spread and come back.
+
 The indexes and sums that the compiler hasn't proved safe are checked as the game runs. If one were
 wrong, the game would stop and not print a wrong answer.

@@ -114,6 +114,26 @@ fn Game.plain_title(self, id: CopyId) -> Text? {
   "letter {(try @world.sent.find(id)) + 1}"
 }
 
+// A whole game.
+
+test "the game in README.md goes as shown" {
+  var game = Game.new(7)
+  expect game.play("sample|send|wait")
+    .ends_with("Day 10 An envelope lands in your mailbox. Type `read 1`.")
+  expect game.play("read 1")
+    .starts_with("Day 10, from Clem Quill: your letter 1, after 4 copyists.")
+  expect game.play("who 4").contains("Day 5 Enoch Larkin ran out of patience, and shortened it.")
+  expect game.printed("collect Quentin|family") == """
+    Letter 1, day 1: 27 descendants.
+      Day 2, Quentin Tibbs (variant 1): 17 descendants.
+        Day 10, Clem Quill (envelope 1): 0 descendants.
+    """
+  expect game.play("compare variant 1 with letter 1").contains("Sentences alike: 5. A: Pass this")
+  expect game.play("revise 1|edit 5 Pass this letter to 5 friends|replace gold with silver")
+    .starts_with("Reworded 1 sentence. Your letter, in 71 words: 1. A purse of silver")
+  expect game.play("send").starts_with("After dark, you post letter 2 to Jonas, Keziah, Percy")
+}
+
 // The commands that have no part of their own.
 
 test "`help` lists every command" {
