@@ -1,10 +1,10 @@
 # The Chain Letter Returns
 
-This is a terminal game for people who enjoy folklore. You write a chain letter for an invented town,
-and then meet its descendants. The townspeople drop it or copy it, skipping what bores them, mending
-it to fit their beliefs and adding their own lucky coincidences. When a distant copy lands in your
-mailbox, you can ask who changed any sentence, revise it and send it out again. There are 13 kinds of
-change to find for your notebook.
+This is a terminal game for people who enjoy folklore. You write a chain letter for an invented
+town, and then meet its descendants. The townspeople drop it or copy it, skipping what bores them,
+mending it to fit their beliefs and adding their own lucky coincidences. When a distant copy lands
+in your mailbox, you can ask who changed any sentence, revise it and send it out again. There are 13
+kinds of change to find for your notebook.
 
     stet build
     tmp/main --seed 7
@@ -15,8 +15,8 @@ The same seed and lines always give the same game. Leave out `--seed` for a new 
 The examples on this page are one game, with seed 7. Type each line that follows a `>`, without the
 `>`. Three dots stand for output that isn't shown.
 
-**Write it and send it.** `sample` gives you a ready-made draft, and `send` posts it to eight people.
-`wait` passes the days until there's news, and tells you what each of them made of it.
+**Write it and send it.** `sample` gives you a ready-made draft, and `send` posts it to eight
+people. `wait` passes the days until there's news, and tells you what each of them made of it.
 
     > sample
     Your letter, in 83 words:
@@ -70,7 +70,8 @@ shows how your copies are related, and `compare` shows who made two of them diff
        Tibbs]
     B: Pass this letter to 7 friends who look as if they need luck.
 
-**Revise it and send it again.** `revise` makes a copy your draft, and the revision keeps its history.
+**Revise it and send it again.** `revise` makes a copy your draft, and the revision keeps its
+history.
 
     > revise 1
     ...
@@ -107,7 +108,8 @@ not too many. Whoever copies a letter copies no other for 21 days, so one that s
 tire the whole town at once, and burn out.
 
 An envelope takes 1 or 2 days to reach a townsperson, who decides on it up to 6 days later. A copy
-can come back to you after four copyists or more, and one letter's returns are at least 12 days apart.
+can come back to you after four copyists or more, and one letter's returns are at least 12 days
+apart.
 
 Copyists skip dull sentences, and shorten others by dropping their flourishes. One who shortens "ran
 out of patience" if the copy that reached them had more words than their patience, and otherwise
@@ -220,26 +222,27 @@ game works out, and not how it prints that.
 
 - **Credit.** Whoever makes a copy is credited with every sentence that they added, reworded or
   dropped, and with a new order. Nobody is credited with anything else. A posted copy never changes.
-- **Testimonials.** A new testimonial's luck comes from its writer's own diary, and a copyist who has
-  had luck lately does add one. One that's handed down keeps its words, apart from its flourishes.
+- **Testimonials.** A new testimonial's luck comes from its writer's own diary, and a copyist who
+  has had luck lately does add one. One that's handed down keeps its words, apart from its
+  flourishes.
 - **Readers.** A reader judges the text that reached them, and passes it on only if it asks them to
-  and holds the thing that swayed them. Given a sentence's words and which clauses are canceled, they
-  find the count by the rule above. They post that many, as far as their friends go, and none if it's
-  100 or more.
+  and holds the thing that swayed them. Given a sentence's words and which clauses are canceled,
+  they find the count by the rule above. They post that many, as far as their friends go, and none
+  if it's 100 or more.
 - **Copyists.** Nobody leaves out a sentence that asks for copies, or chooses to skip one as dull
   while keeping a duller one that asks for nothing. Neither "ran out of patience" nor "thought it
   wordy" is given as a motive where the letter's length calls for the other.
-- **The post.** Nobody posts a blank page. Your mail descends from a letter of yours through at least
-  four copyists. Envelopes, returns and weary copyists keep to the numbers of days above.
+- **The post.** Nobody posts a blank page. Your mail descends from a letter of yours through at
+  least four copyists. Envelopes, returns and weary copyists keep to the numbers of days above.
 - **Drafts.** Drafts are put aside by the rule above, and `back` gives you one just as you left it.
   `revise letter N` gives you that letter as you sent it.
 - **Replacing.** `replace` never adds, drops or moves a sentence, or changes a testimonial that has
   been sent. It counts just the sentences that now read differently.
-- **Fieldwork.** A variant is the very copy that its lender posted last. Each row of `family` descends
-  from those that it stands under. `compare` finds the last common ancestor, leaves out no
+- **Fieldwork.** A variant is the very copy that its lender posted last. Each row of `family`
+  descends from those that it stands under. `compare` finds the last common ancestor, leaves out no
   difference, and names just the people who made each.
-- **Commands.** Only `send` and `wait` change anything in the town. A refused line changes nothing at
-  all, and nor do `family` and `compare`.
+- **Commands.** Only `send` and `wait` change anything in the town. A refused line changes nothing
+  at all, and nor do `family` and `compare`.
 
 ## What's only tested
 Tests compare these with plain models, on random towns or words:
@@ -251,11 +254,13 @@ Tests compare these with plain models, on random towns or words:
 These are tested by examples or in random games:
 - That no line crashes the game, that it's taken for the right command, person and copy, and that
   it's refused only when it should be.
-- How a sentence's text is put together, where its flourish begins, and which answers lose a full stop.
+- How a sentence's text is put together, where its flourish begins, and which answers lose a full
+  stop.
 - Which words and numbers readers know, how much each sways them or costs them, what their patience
   and their last copy hide, and the reason that they give for dropping a letter.
-- That copyists trim just what they chose to, give each change its motive, never move a sentence, and
-  post just what they wrote, to different friends. What's proved of copyists depends on this.
+- That copyists trim just what they chose to, give each change its motive, never move a sentence,
+  and post just what they wrote, to different friends. That an instruction survives, and that the
+  duller sentence goes first, depend on this.
 - That only testimonials have a blank for luck, and that `edit` refuses them.
 - That letters bring no luck, and that chains do spread and come back.
 
