@@ -24,7 +24,7 @@ data Word { text: Text, is_canceled: Bool }
 
 // The last instruction that gives a count wins, so a passing mention of the post can't undo it.
 pub fn copies_asked(wording: [Text]) -> Int? {
-  claim (result is none) == every text in wording { not asks_for_copies(text) }
+  claim (result is none) == every text in wording { request_in(text) is none }
   claim every at, text in wording {
     if gives_count(text)
         and every later in at + 1..wording.size { not gives_count(wording[later]) } {
@@ -40,7 +40,7 @@ pub fn copies_asked(wording: [Text]) -> Int? {
 }
 
 spec fn gives_count(text: Text) -> Bool {
-  asks_for_copies(text) and count_in(words_of(text)) is not none
+  request_in(text) is not none and count_in(words_of(text)) is not none
 }
 
 pub fn asks_for_copies(text: Str) -> Bool { request_in(text) is not none }

@@ -127,8 +127,7 @@ fn short_text(sentence: Sentence) -> Text {
 }
 
 spec fn is_better_skipped(reader: Reader, text: Text, than: Text) -> Bool {
-  reading.interest(reader, text) < reading.interest(reader, than)
-    and not requests.asks_for_copies(text)
+  reading.interest(reader, text) < reading.interest(reader, than) and not asks_for_copies(text)
 }
 
 pub spec fn words_in(letter: [Sentence]) -> Int { wording(letter).sum(text => word_count(text)) }
