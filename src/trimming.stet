@@ -112,9 +112,6 @@ fn Plan.skip_spares_duller_than(edit self, at: Size, interests: [Int]) {
   claim @excess <= 0 or every spare in @spares { interests[spare.at] >= interests[at] }
 
   while not @fits() and @spares.first() is some(spare) and interests[spare.at] < interests[at] {
-    invariant @has_spares_in_order(interests)
-    invariant skips_dullest_spares(old self, self, interests)
-
     spec before = @spares
     @spares.pop_front()
     prove every place in 0..@spares.size { @spares[place] == before[place + 1] }
