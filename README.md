@@ -12,7 +12,7 @@ kinds of change to find for your notebook.
 The same seed and lines always give the same game. Leave out `--seed` for a new town.
 
 ## Play a letter
-The examples on this page are one game, with seed 7. Type each line that follows a `>`, without the
+The four examples below are one game, with seed 7. Type each line that follows a `>`, without the
 `>`. Three dots stand for output that isn't shown.
 
 **Write it and send it.** `sample` gives you a ready-made draft, and `send` posts it to eight
